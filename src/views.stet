@@ -1,0 +1,24 @@
+// What clients are sent. These are apart from the stored types, so that a new stored field isn't
+// sent by accident.
+import json { Json }
+import ./project { Hazard, Project }
+
+pub data ProjectView {
+  id: Text,
+  teacher_id: Text,
+  title: Text,
+  student: Text,
+  hazards: List<Hazard>,
+}
+
+pub ProjectView is Json { writes_null = true }
+
+pub fn of_project(id: Str, project: Project) -> ProjectView {
+  ProjectView {
+    id,
+    teacher_id: project.teacher_id,
+    title: project.title,
+    student: project.student,
+    hazards: Hazard.all.filter(hazard => project.hazards.has(hazard)),
+  }
+}
