@@ -1,18 +1,56 @@
 // Steps that the scenes share. A scene runs the real server on a simulated network, disk and clock.
 import json
-import server/scenarios { Reply, TestClient, anonymous, as_user }
+import server/scenarios {
+  Reply, TestClient, anonymous, as_user, becomes_true, checkpoint, last_as_reply,
+  mail_relay_address,
+}
 import ./main
 
-pub fn with_server(scene: fn()) { scenarios.run(main.main, scene) }
+pub fn with_server(scene: fn()) {
+  settings: List<Text> = [
+    "SMTP={mail_relay_address("smtp")}",
+    "MAIL_FROM=fair@example.com",
+    "ORGANIZER_EMAIL={address_of("olga")}",
+    "ORGANIZER_PASSWORD=olga password",
+  ]
 
+  scenarios.run(main.main, settings: settings, scene)
+}
+
+pub fn address_of(name: Str) -> Text { "{name}@example.com" }
+
+pub fn try_log_in(name: Str) -> Reply {
+  anonymous().post("/login", "name={address_of(name)}&password={name}+password", :form)
+}
+
+pub fn log_in(name: Str) -> TestClient { as_user(name).with_login(try_log_in(name)) }
+pub fn organizer() -> TestClient { log_in("olga") }
+
+// Takes the step, and returns the code that it has mailed to this person.
+pub fn mailed_code(name: Str, step: fn()) -> Text {
+  since = checkpoint()
+  step()
+  expect becomes_true(20s, () => not since.outgoing_calls("MAIL {address_of(name)}").is_empty())
+  body = last_as_reply(since.outgoing_calls("MAIL {address_of(name)}")).body
+  body.words().last() else panic("the mail is empty")
+}
+
+pub fn use_code(name: Str, code: Str) -> Reply {
+  anonymous().post("/password", "code={code}&password={name}+password", :form)
+}
+
+pub fn send_invitation(by: TestClient, name: Str) -> Reply {
+  by.post("/people", json.object().put("name", address_of(name)).finish())
+}
+
+// Has the organizer invite someone, who chooses a password and logs in.
 pub fn join(name: Str) -> TestClient {
-  as_user(name).with_login(anonymous().post("/join", "name={name}&password={name}+password", :form))
+  code = mailed_code(name, () => { expect send_invitation(organizer(), name).status() == 201 })
+  expect use_code(name, code).status() == 204
+  log_in(name)
 }
 
-pub fn log_in(name: Str) -> TestClient {
-  as_user(name)
-    .with_login(anonymous().post("/login", "name={name}&password={name}+password", :form))
-}
+pub fn id_of(person: TestClient) -> Text { try_log_in(person.name).text_at("id") }
 
 pub fn register(teacher: TestClient, hazards: [Str]) -> Reply {
   body = json.object()

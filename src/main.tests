@@ -2,14 +2,19 @@
 import server/access_test { Customer }
 import server/request_search
 import server/scenarios
-import ./helpers { join, log_in, register, with_server }
+import ./helpers { join, log_in, organizer, register, with_server }
 
 with scenarios
 
 fn set_up_teacher(name: Str) -> Customer {
   (teacher, spare) = (join(name), log_in(name))
   _ = register(teacher, ["animals"])
-  Customer { people: [teacher], leavers: [(spare, spare.new_request("POST", "/logout", ""))] }
+  Customer {
+    people: [teacher],
+    staff: [organizer()],
+    staff_only: ["/people/*"],
+    leavers: [(spare, spare.new_request("POST", "/logout", ""))],
+  }
 }
 
 test "each route keeps teachers apart" {

@@ -3,6 +3,9 @@ import server/saved_state { Tx }
 import server/store
 import ./project { Project }
 
+// Teachers and reviewers have role 0.
+pub const organizer_role = 1
+
 const max_projects_per_teacher = 1_000
 
 pub data ProjectIndexes { teacher: store.Index<Text> }
@@ -21,6 +24,7 @@ pub const database = saved_state.Database<State>.new()
 
 pub State is saved_state.Stored {
   keeps_members = true
+  keeps_jobs = true
 
   fn rules(before: State, after: State, edit tx: Tx) {
     State { projects } = after  // A new table won't compile until it's listed here.

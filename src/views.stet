@@ -1,6 +1,7 @@
 // What clients are sent. These are apart from the stored types, so that a new stored field isn't
 // sent by accident.
 import json { Json }
+import server/http
 import ./project { Hazard, Project }
 
 pub data ProjectView {
@@ -22,3 +23,11 @@ pub fn of_project(id: Str, project: Project) -> ProjectView {
     hazards: Hazard.all.filter(hazard => project.hazards.has(hazard)),
   }
 }
+
+pub type PageSize = Int where 1 <= it <= 200
+
+// `from` is the `next` of the page before.
+pub data Paging is http.Query { from: Text = "", limit: PageSize = 50 }
+
+pub data Page<T> { items: List<T>, next: Text? }
+pub Page<T: Json> is Json { writes_null = true }

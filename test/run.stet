@@ -12,7 +12,18 @@ data Project is Json { id: Text }
 // Starts the server, and waits until it says that it's ready.
 fn start() -> exec.Child {
   program = settings.program("PROGRAM") else panic("PROGRAM isn't set")
-  options = exec.Start { output: :pipe, error: :inherit, overrides: exec.any_environment() }
+  options = exec.Start {
+    output: :pipe,
+    error: :inherit,
+    overrides: exec.any_environment(),
+    settings: [
+      exec.EnvVar { name: "SMTP", value: "log" },
+      exec.EnvVar { name: "MAIL_FROM", value: "fair@example.com" },
+      exec.EnvVar { name: "ORGANIZER_EMAIL", value: "olga@example.com" },
+      exec.EnvVar { name: "ORGANIZER_PASSWORD", value: "a long password" },
+    ],
+  }
+
   :started(server) = exec.start(program, options) else panic("the server didn't start")
   if Exec.stream(server, :output)?.next() is none { panic("the server didn't start") }
   server
@@ -22,8 +33,8 @@ fn main() {
   url = settings.url("URL") else panic("URL isn't set")
   var api = web.Client { site: web.site(url) }
   server = start()
-  login = Login { name: "ann", password: "a long password" }
-  token = api.post_json<Joined>("/join", json.encode(login)).token
+  login = Login { name: "olga@example.com", password: "a long password" }
+  token = api.post_json<Joined>("/login", json.encode(login)).token
   api.auth = web.bearer_from_secret(copy token, url)
   _ = api.post_json<Project>("/projects", `{"title":"Mazes","student":"Sam","hazards":[]}`)
 

@@ -1,0 +1,51 @@
+import server/scenarios { anonymous }
+import ./helpers { id_of, join, mailed_code, send_invitation, try_log_in, use_code, with_server }
+
+with scenarios
+
+test "someone who's invited gets in with their mailed code, which works once" {
+  with_server(() => {
+    olga = helpers.organizer()
+    code = mailed_code("ann", () => { expect send_invitation(olga, "ann").status() == 201 })
+    expect try_log_in("ann").status() == 401
+    expect use_code("ann", code).status() == 204
+    expect use_code("ann", code).status() == 403
+    expect try_log_in("ann").status() == 200
+    expect olga.get("/people").text_at("items.1.name") == "ann@example.com"
+    expect send_invitation(olga, "ann").status() == 409
+  })
+}
+
+test "only the organizer invites or lists people" {
+  with_server(() => {
+    ann = join("ann")
+    expect send_invitation(ann, "bo").status() == 403
+    expect send_invitation(anonymous(), "bo").status() == 401
+    expect ann.get("/people").status() == 403
+  })
+}
+
+test "a forgotten password is reset by mail, which ends the old sessions" {
+  with_server(() => {
+    ann = join("ann")
+    code = mailed_code("ann", () => {
+      expect anonymous().post("/forgot", `{"name":"ann@example.com"}`).status() == 202
+    })
+
+    expect use_code("ann", code).status() == 204
+    expect helpers.register(ann, []).status() == 401
+  })
+}
+
+test "someone who's disabled is kept out until they're enabled" {
+  with_server(() => {
+    (olga, ann) = (helpers.organizer(), join("ann"))
+    id = id_of(ann)
+    expect olga.patch("/people/{id}", `{"disabled":true}`).status() == 200
+    expect helpers.register(ann, []).status() == 401
+    expect try_log_in("ann").status() == 403
+    expect olga.patch("/people/{id}", `{"disabled":false}`).status() == 200
+    expect try_log_in("ann").status() == 200
+    expect olga.patch("/people/{id_of(olga)}", `{"disabled":true}`).status() == 403
+  })
+}
