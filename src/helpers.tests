@@ -60,3 +60,13 @@ pub fn register(teacher: TestClient, hazards: [Str]) -> Reply {
 
   teacher.post("/projects", body.finish())
 }
+
+// Registers a project, and returns its path.
+pub fn new_project(teacher: TestClient, hazards: [Str]) -> Text {
+  "/projects/{register(teacher, hazards).text_at("id")}"
+}
+
+pub fn set_flags(teacher: TestClient, path: Str, hazards: [Str]) -> Reply {
+  body = json.object().put("hazards", hazards.map(hazard => Text(hazard)))
+  teacher.put("{path}/hazards", body.finish())
+}

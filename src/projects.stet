@@ -2,11 +2,28 @@
 import json { Json }
 import server/http { Created, Reply, Request, Response, SignedIn }
 import server/verbs { Verbs }
-import ./project { Hazard, Name, Project }
+import ./hazards { Hazard }
+import ./project { Name, Project }
 import ./state { database }
-import ./views
+import ./views { Page, Paging, ProjectView }
 
-pub fn add_routes(edit router: http.Router<Text>) { router.write("POST /projects", create) }
+pub fn add_routes(edit router: http.Router<Text>) {
+  router.read("GET /projects", list)
+  router.read("GET /projects/:id", show)
+  router.write("POST /projects", create)
+  router.write("PUT /projects/:id/hazards", set_hazards)
+}
+
+fn list(caller: SignedIn<Text>, request: Request, paging: Paging) -> Page<ProjectView> {
+  database.read(
+    request,
+    state => views.of_page(state.projects_for(caller, paging.from, paging.limit)),
+  )
+}
+
+fn show(caller: SignedIn<Text>, request: Request, id: Str) -> ProjectView {
+  database.read(request, state => views.of_project(id, state.project_for(caller, id)))
+}
 
 // `hazards` has no default, so that a client can't skip a review by forgetting it.
 data NewProject is Json { title: Name, student: Name, hazards: List<Hazard> }
@@ -18,10 +35,21 @@ fn create(caller: SignedIn<Text>, request: Request, new: NewProject) -> Response
       teacher_id: tx.user_id,
       title: new.title,
       student: new.student,
-      hazards: Set.of(new.hazards),
+      flags: Set.of(new.hazards),
     }
 
     state.save_project(id, project)
     Created(views.of_project(id, project)).respond()
+  })
+}
+
+data NewHazards is Json { hazards: List<Hazard> }
+
+fn set_hazards(caller: SignedIn<Text>, request: Request, id: Str, new: NewHazards) -> Response {
+  database.write(request, caller, (state, tx) => {
+    var project = state.own_project(caller, tx, id)
+    project.flags = Set.of(new.hazards)
+    state.save_project(id, project)
+    http.json_of(200, views.of_project(id, project))
   })
 }

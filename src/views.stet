@@ -2,7 +2,9 @@
 // sent by accident.
 import json { Json }
 import server/http
-import ./project { Hazard, Project }
+import server/store
+import ./hazards { Board, Hazard }
+import ./project { Project }
 
 pub data ProjectView {
   id: Text,
@@ -10,6 +12,7 @@ pub data ProjectView {
   title: Text,
   student: Text,
   hazards: List<Hazard>,
+  required_boards: List<Board>,
 }
 
 pub ProjectView is Json { writes_null = true }
@@ -20,7 +23,8 @@ pub fn of_project(id: Str, project: Project) -> ProjectView {
     teacher_id: project.teacher_id,
     title: project.title,
     student: project.student,
-    hazards: Hazard.all.filter(hazard => project.hazards.has(hazard)),
+    hazards: Hazard.all.filter(hazard => project.flags.has(hazard)),
+    required_boards: Board.all.filter(board => project.requires(board)),
   }
 }
 
@@ -31,3 +35,7 @@ pub data Paging is http.Query { from: Text = "", limit: PageSize = 50 }
 
 pub data Page<T> { items: List<T>, next: Text? }
 pub Page<T: Json> is Json { writes_null = true }
+
+pub fn of_page(page: store.Page<(Text, Project)>) -> Page<ProjectView> {
+  Page { items: page.items.map(((id, project)) => of_project(id, project)), next: page.next }
+}

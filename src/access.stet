@@ -1,0 +1,33 @@
+// Who may see and do what. State's tables are private, so these are a route's only ways to a
+// project.
+part of state
+
+fn may_see(caller: SignedIn<Text>, project: Project) -> Bool {
+  caller.role >= organizer_role or project.teacher_id == caller.id
+}
+
+// A project that the caller may not see gets 404, as if it didn't exist.
+pub fn State.project_for(self, caller: SignedIn<Text>, id: Str) -> Project {
+  project = error.found(@projects.get(id))
+  if not may_see(caller, project) { fail error.not_found() }
+  project
+}
+
+// Returns a project for its teacher to change.
+pub fn State.own_project(self, caller: SignedIn<Text>, tx: Tx, id: Str) -> Project {
+  project = @project_for(caller, id)
+  if project.teacher_id != tx.user_id { fail error.forbidden(code: "not_its_teacher") }
+  project
+}
+
+// Returns a page of the projects that the caller may see, oldest first, each with its id.
+pub fn State.projects_for(
+  self,
+  caller: SignedIn<Text>,
+  from: Str,
+  limit: Int,
+) -> store.Page<(Text, Project)> {
+  @projects.all().page(from, limit, (id, project) => {
+    if may_see(caller, project) { some((id, project)) } else { none }
+  })
+}
