@@ -1,5 +1,7 @@
 // Steps that the scenes share. A scene runs the real server on a simulated network, disk and clock.
+import codec
 import json
+import sha256
 import server/scenarios {
   Reply, TestClient, anonymous, as_user, becomes_true, checkpoint, last_as_reply,
   mail_relay_address,
@@ -69,4 +71,12 @@ pub fn new_project(teacher: TestClient, hazards: [Str]) -> Text {
 pub fn set_flags(teacher: TestClient, path: Str, hazards: [Str]) -> Reply {
   body = json.object().put("hazards", hazards.map(hazard => Text(hazard)))
   teacher.put("{path}/hazards", body.finish())
+}
+
+pub fn pdf(text: Str) -> Text { "%PDF-1.7\n{text}\n%%EOF\n" }
+pub fn hash_of(text: Str) -> Text { codec.hex(sha256.sha256(pdf(text))) }
+
+// Uploads a PDF that holds this text.
+pub fn upload(teacher: TestClient, path: Str, text: Str) -> Reply {
+  teacher.call_with_bytes("PUT", "{path}/protocol", pdf(text))
 }

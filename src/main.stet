@@ -4,6 +4,7 @@ import cores
 import settings
 import smtp
 import system
+import server/attachments
 import server/auth
 import server/config
 import server/http
@@ -12,15 +13,18 @@ import server/members
 import server/saved_state
 import ./accounts
 import ./projects
+import ./protocols
 import ./state { database, organizer_role }
 
 const store_options: saved_state.Options = saved_state.Options {
   members: members.Options { names: :emails },
+  files: attachments.Options { max_bytes_per_owner: 10 << 30 },
 }
 
 fn add_routes(edit router: http.Router<Text>, sender: smtp.Address) {
   accounts.add_routes(edit router)
   projects.add_routes(edit router)
+  protocols.add_routes(edit router)
   router.health("/healthz", () => true)
   router.background(() => accounts.mail_codes(sender.as_str()))
 }

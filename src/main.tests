@@ -2,13 +2,14 @@
 import server/access_test { Customer }
 import server/request_search
 import server/scenarios
-import ./helpers { join, log_in, organizer, register, with_server }
+import ./helpers { join, log_in, new_project, organizer, upload, with_server }
 
 with scenarios
 
 fn set_up_teacher(name: Str) -> Customer {
   (teacher, spare) = (join(name), log_in(name))
-  _ = register(teacher, ["animals"])
+  path = new_project(teacher, ["animals"])
+  _ = teacher.get(upload(teacher, path, "by {name}").text_at("protocol.url"))
   Customer {
     people: [teacher],
     staff: [organizer()],

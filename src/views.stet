@@ -4,7 +4,9 @@ import json { Json }
 import server/http
 import server/store
 import ./hazards { Board, Hazard }
-import ./project { Project }
+import ./project { Project, Protocol }
+
+pub data ProtocolView { sha256: Text, bytes: Int, uploaded_at: Moment, url: Text }
 
 pub data ProjectView {
   id: Text,
@@ -13,9 +15,19 @@ pub data ProjectView {
   student: Text,
   hazards: List<Hazard>,
   required_boards: List<Board>,
+  protocol: ProtocolView?,
 }
 
 pub ProjectView is Json { writes_null = true }
+
+fn of_protocol(project_id: Str, protocol: Protocol) -> ProtocolView {
+  ProtocolView {
+    sha256: protocol.file.sha256,
+    bytes: protocol.file.blob.size,
+    uploaded_at: protocol.uploaded_at,
+    url: "/projects/{project_id}/protocol/{protocol.file.sha256}",
+  }
+}
 
 pub fn of_project(id: Str, project: Project) -> ProjectView {
   ProjectView {
@@ -25,6 +37,7 @@ pub fn of_project(id: Str, project: Project) -> ProjectView {
     student: project.student,
     hazards: Hazard.all.filter(hazard => project.flags.has(hazard)),
     required_boards: Board.all.filter(board => project.requires(board)),
+    protocol: project.protocol.map(protocol => of_protocol(id, protocol)),
   }
 }
 

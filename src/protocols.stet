@@ -1,0 +1,53 @@
+// Uploading and downloading a project's protocol.
+import error
+import server/attachments
+import server/http { Request, SignedIn }
+import server/rules
+import server/verbs { Verbs }
+import ./state { database }
+import ./views
+
+const max_protocol_bytes = 25 << 20
+
+pub fn add_routes(edit router: http.Router<Text>) {
+  router.stream("GET /projects/:id/protocol/:sha256", download)
+  router.with(http.Options { max_body: max_protocol_bytes, stream_body: true }, group => {
+    group.write_stream("PUT /projects/:id/protocol", upload)
+  })
+}
+
+fn upload(caller: SignedIn<Text>, edit out: http.Stream, id: Str, request: Request) {
+  attachments.receive_only(
+    [:pdf],
+    request,
+    rules.caller(caller),
+    database.upload_folder(),
+    max_protocol_bytes,
+    edit out,
+    database,
+    (state, tx) => state.own_project(caller, tx, id).teacher_id,
+    (state, tx, file, _) => {
+      var project = state.own_project(caller, tx, id)
+      project.upload(file, tx.now)
+      state.save_project(id, project)
+      http.json_of(200, views.of_project(id, project))
+    },
+  )
+}
+
+// The address has the hash, so that the hash a reviewer decides on is that of the file they read,
+// however uploads fall between their requests.
+fn download(caller: SignedIn<Text>, edit out: http.Stream, id: Str, sha256: Str, request: Request) {
+  project = database.read(request, state => state.project_for(caller, id))
+  file = error.found(project.protocol).file
+  if file.sha256 != sha256 { fail error.not_found("that isn't the current protocol") }
+
+  attachments.send(
+    request,
+    database.upload_folder(),
+    file,
+    "application/pdf",
+    "protocol.pdf",
+    edit out,
+  )
+}
