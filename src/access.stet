@@ -2,14 +2,16 @@
 // project.
 part of state
 
-fn may_see(caller: SignedIn<Text>, project: Project) -> Bool {
-  caller.role >= organizer_role or project.teacher_id == caller.id
+fn State.may_see(self, caller: SignedIn<Text>, project: Project) -> Bool {
+  caller.role >= organizer_role
+    or project.teacher_id == caller.id
+    or Board.all.any(board => project.requires(board) and @sits_on(board, caller.id))
 }
 
 // A project that the caller may not see gets 404, as if it didn't exist.
 pub fn State.project_for(self, caller: SignedIn<Text>, id: Str) -> Project {
   project = error.found(@projects.get(id))
-  if not may_see(caller, project) { fail error.not_found() }
+  if not @may_see(caller, project) { fail error.not_found() }
   project
 }
 
@@ -28,6 +30,6 @@ pub fn State.projects_for(
   limit: Int,
 ) -> store.Page<(Text, Project)> {
   @projects.all().page(from, limit, (id, project) => {
-    if may_see(caller, project) { some((id, project)) } else { none }
+    if @may_see(caller, project) { some((id, project)) } else { none }
   })
 }

@@ -80,3 +80,10 @@ pub fn hash_of(text: Str) -> Text { codec.hex(sha256.sha256(pdf(text))) }
 pub fn upload(teacher: TestClient, path: Str, text: Str) -> Reply {
   teacher.call_with_bytes("PUT", "{path}/protocol", pdf(text))
 }
+
+// Invites someone, and seats them on a board.
+pub fn reviewer(name: Str, board: Str) -> TestClient {
+  person = join(name)
+  expect organizer().put("/boards/{board}/reviewers/{id_of(person)}", "").status() == 204
+  person
+}

@@ -12,6 +12,7 @@ import server/mail
 import server/members
 import server/saved_state
 import ./accounts
+import ./boards
 import ./projects
 import ./protocols
 import ./state { database, organizer_role }
@@ -23,6 +24,7 @@ const store_options: saved_state.Options = saved_state.Options {
 
 fn add_routes(edit router: http.Router<Text>, sender: smtp.Address) {
   accounts.add_routes(edit router)
+  boards.add_routes(edit router)
   projects.add_routes(edit router)
   protocols.add_routes(edit router)
   router.health("/healthz", () => true)
@@ -49,7 +51,7 @@ pub fn main() {
   http_config = http.Config {
     max_body: 65_536,
     staff_role: organizer_role,
-    logged_params: ["id"],  // The log shows each write's :id, so it mustn't be a secret.
+    logged_params: ["id", "board"],  // The log shows these for each write.
   }
 
   // Check the settings first, since opening the data may upgrade it, and that can't be undone.

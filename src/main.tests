@@ -13,7 +13,7 @@ fn set_up_teacher(name: Str) -> Customer {
   Customer {
     people: [teacher],
     staff: [organizer()],
-    staff_only: ["/people/*"],
+    staff_only: ["/people/*", "/boards/:board/reviewers/*"],
     leavers: [(spare, spare.new_request("POST", "/logout", ""))],
   }
 }

@@ -5,11 +5,13 @@ fn project_of(teacher_id: Str) -> Project {
   Project { teacher_id, title: "Mazes", student: "Sam", flags: Set.of([:animals]) }
 }
 
-// Returns whether the rules let `user_id` make this edit. Beforehand, Ann has the project "p".
-fn is_allowed(user_id: Str, make_edit: fn(edit State)) -> Bool {
+// Returns whether the rules let `user_id` make this edit. Beforehand, Ann has the project "p",
+// and Rae sits on the animal-care board.
+fn is_allowed(user_id: Str, make_edit: fn(edit State), role: Int = 0) -> Bool {
   var before = State {}
   before.projects.put("p", project_of("ann"))
-  var after = copy before, tx = saved_state.fake_tx(user_id, Moment.epoch())
+  before.seat(:animal_care, "rae")
+  var after = copy before, tx = saved_state.fake_tx(user_id, Moment.epoch(), role)
   make_edit(edit after)
   saved_state.run_rules(before, after, edit tx)
   tx.broken_rule is none
@@ -31,4 +33,11 @@ test "a teacher has at most 1,000 projects" {
   })
 
   expect is_saved == (count == 1_000)
+}
+
+test "only the organizer says who sits on a board" {
+  role = each(0, organizer_role)
+  expect is_allowed("bo", state => state.seat(:animal_care, "bo"), role) == (role == organizer_role)
+  expect is_allowed("bo", state => state.unseat(:animal_care, "rae"), role)
+    == (role == organizer_role)
 }

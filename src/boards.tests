@@ -1,0 +1,39 @@
+import server/scenarios
+import ./helpers { id_of, join, new_project, reviewer, set_flags, upload, with_server }
+
+with scenarios
+
+test "the organizer seats and unseats reviewers, and nobody else can" {
+  with_server(() => {
+    (olga, rae) = (helpers.organizer(), join("rae"))
+    (list, id) = ("/boards/animal_care/reviewers", id_of(rae))
+    expect rae.put("{list}/{id}", "").status() == 403
+    expect olga.put("{list}/nobody", "").status() == 404
+    expect olga.put("/boards/lasers/reviewers/{id}", "").status() == 404
+    for _ in 0..2 { expect olga.put("{list}/{id}", "").status() == 204 }
+    expect olga.get(list).json_at("reviewer_ids") == `["` + id + `"]`
+    expect olga.get("/boards/human_subjects/reviewers").json_at("reviewer_ids") == "[]"
+
+    expect rae.delete("{list}/{id}").status() == 403
+    expect olga.delete("{list}/{id}").status() == 204
+    expect olga.get(list).json_at("reviewer_ids") == "[]"
+  })
+}
+
+test "a reviewer sees a project only while it needs a board that they sit on" {
+  with_server(() => {
+    (ann, rae) = (join("ann"), reviewer("rae", "animal_care"))
+    path = new_project(ann, ["people"])
+    url = upload(ann, path, "plan").text_at("protocol.url")
+    expect rae.get(path).status() == 404 and rae.get(url).status() == 404
+    expect rae.get("/projects").int_at("items.size") == 0
+
+    _ = set_flags(ann, path, ["people", "animals"])
+    expect rae.get(path).status() == 200 and rae.get(url).status() == 200
+    expect rae.get("/projects").int_at("items.size") == 1
+    expect set_flags(rae, path, []).status() == 403 and upload(rae, path, "mine").status() == 403
+
+    _ = helpers.organizer().delete("/boards/animal_care/reviewers/{id_of(rae)}")
+    expect rae.get(path).status() == 404 and rae.get(url).status() == 404
+  })
+}
