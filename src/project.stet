@@ -1,18 +1,67 @@
-// A student's project.
+// A student's project: its flags, its protocol, what the boards have decided, and whether that
+// clears it.
+import json { Json }
 import server/attachments { File }
+import server/store
 import ./hazards { Board, Hazard }
 
 pub type Name = Text
   where not it.is_blank() and it.char_count() <= 200, "must have 1 to 200 characters"
 
+pub type Comment = Text where it.char_count() <= 4_000, "must have at most 4,000 characters"
+
 pub data Protocol { file: File, uploaded_at: Moment }
 
-pub data Project {
-  teacher_id: Text,
-  title: Name,
-  student: Name,
-  flags: Set<Hazard>,
-  protocol: Protocol? = none,
+pub type Verdict = approve | send_back
+pub Verdict is Json
+
+// `sha256` is the hash of the file that was reviewed. A revision keeps the decision, so that its
+// comment can be read beside the new file, and sets `is_revoked`, so that it doesn't count again if
+// the old file comes back.
+pub data Decision {
+  verdict: Verdict,
+  sha256: Text,
+  reviewer_id: Text,
+  comment: Comment,
+  decided_at: Moment,
+  is_revoked: Bool = false,
+}
+
+pub type Project {
+  pub readonly teacher_id: Text,
+  pub readonly title: Name,
+  pub readonly student: Name,
+  pub readonly flags: Set<Hazard>,
+  pub readonly protocol: Protocol? = none,
+  pub readonly decisions: Map<Board, Decision> = Map(),  // each board's latest
+}
+
+pub Project is store.Row
+pub Project is Equal
+
+pub fn Project.new(teacher_id: Str, title: Name, student: Name, flags: Set<Hazard>) -> Project {
+  claim result.protocol is none and result.decisions.is_empty()
+
+  Project { teacher_id, title, student, flags }
+}
+
+// ## Where a project stands
+
+// Where a project stands with one board.
+pub type Standing = not_required | awaiting_protocol | pending | sent_back | approved
+pub Standing is Json
+
+// Where it stands with all of them.
+pub type Status = awaiting_protocol | in_review | sent_back | cleared
+pub Status is Json
+
+// What the claims mean by "this board has approved the current file".
+pub spec fn Project.has_approval(self, board: Board) -> Bool {
+  @protocol is some(current)
+    and @decisions.get(board) is some(decision)
+    and decision.verdict is :approve
+    and decision.sha256 == current.file.sha256
+    and not decision.is_revoked
 }
 
 pub fn Project.requires(self, board: Board) -> Bool { hazards.requires(@flags, board) }
@@ -21,8 +70,115 @@ pub fn Project.is_current(self, sha256: Str) -> Bool {
   @protocol is some(current) and current.file.sha256 == sha256
 }
 
+pub fn Project.decision_in_force(self, board: Board) -> Decision? {
+  decision = try @decisions.get(board)
+  if not decision.is_revoked and @is_current(decision.sha256) { decision } else { none }
+}
+
+pub fn Project.standing(self, board: Board) -> Standing {
+  claim (result is :approved) == (hazards.requires(@flags, board) and @has_approval(board))
+
+  if not @requires(board) { return :not_required }
+  if @protocol is none { return :awaiting_protocol }
+  decision = @decision_in_force(board) else return :pending
+  match decision.verdict {
+    :approve => :approved
+    :send_back => :sent_back
+  }
+}
+
+pub fn Project.status(self) -> Status {
+  claim (result is :cleared)
+    == (@protocol is not none and every board: Board {
+      if hazards.requires(@flags, board) { @has_approval(board) }
+    })
+
+  // No flagged hazard reaches judging day on a file that nobody has approved.
+  claim if result is :cleared {
+    every hazard: Hazard {
+      if @flags.has(hazard) { @has_approval(hazard.board) }
+    }
+  }
+
+  if @protocol is none { return :awaiting_protocol }
+  if Board.all.any(board => @standing(board) is :sent_back) { return :sent_back }
+  if Board.all.any(board => @standing(board) is :pending) { return :in_review }
+  :cleared
+}
+
+// ## Changing a project
+
+// Decisions stay as they are, even those of a board that's no longer required. So unticking a flag
+// and ticking it again neither loses an approval nor sheds a send-back.
+pub fn Project.set_flags(edit self, flags: Set<Hazard>) {
+  claim @flags == flags
+  claim identical(self, Project { ..old self, flags: @flags })
+  claim every board: Board {
+    if (old self).standing(board) is :approved and @requires(board) {
+      @standing(board) is :approved
+    }
+  }
+
+  @flags = flags
+}
+
 // Sending the current file again isn't a revision, so it changes nothing.
-pub fn Project.upload(edit self, take file: File, now: Moment) {
+pub fn Project.upload(edit self, file: File, now: Moment) {
+  claim @protocol is some(current) and current.file.sha256 == file.sha256
+  claim identical(self, Project { ..old self, protocol: @protocol, decisions: @decisions })
+  claim if (old @protocol)?.file.sha256 == some(file.sha256) {
+    identical(self, old self)
+  } else {
+    every board: Board {
+      not @has_approval(board) and @decision_in_force(board) is none
+    }
+  }
+
   if @is_current(file.sha256) { return }
   @protocol = Protocol { file, uploaded_at: now }
+  for board in Board.all {
+    if edit @decisions.get(board) is some(decision) { decision.is_revoked = true }
+  }
+}
+
+pub type Refusal = own_project | not_required | not_current | already_sent_back
+
+fn Project.refusal(self, board: Board, decision: Decision) -> Refusal? {
+  if decision.reviewer_id == @teacher_id { return :own_project }
+  if not @requires(board) { return :not_required }
+  if not @is_current(decision.sha256) { return :not_current }
+
+  // Two reviewers may be reading the file at once, and the later one mustn't erase an objection.
+  if @decision_in_force(board) is some(earlier)
+      and earlier.verdict is :send_back
+      and earlier.reviewer_id != decision.reviewer_id {
+    return :already_sent_back
+  }
+
+  none
+}
+
+// Records a board's decision in place of its last one. The caller checks who sits on the board.
+pub fn Project.decide(edit self, board: Board, decision: Decision) {
+  claim if fails { identical(self, old self) }
+  claim if succeeds {
+    @protocol is some(current)
+      and current.file.sha256 == decision.sha256
+      and @decisions.get(board) == some(decision)
+  }
+
+  claim identical(self, Project { ..old self, decisions: @decisions })
+  claim every other: Board {
+    if other != board { @decisions.get(other) == (old @decisions).get(other) }
+  }
+
+  // A board that's being waited for can always decide.
+  claim if (old self).standing(board) is :pending
+      and (old self).is_current(decision.sha256)
+      and decision.reviewer_id != @teacher_id {
+    succeeds
+  }
+
+  if @refusal(board, decision) is some(reason) { fail reason }
+  @decisions[board] = decision
 }

@@ -31,13 +31,7 @@ data NewProject is Json { title: Name, student: Name, hazards: List<Hazard> }
 fn create(caller: SignedIn<Text>, request: Request, new: NewProject) -> Response {
   database.write(request, caller, (state, tx) => {
     id = tx.new_id()
-    project = Project {
-      teacher_id: tx.user_id,
-      title: new.title,
-      student: new.student,
-      flags: Set.of(new.hazards),
-    }
-
+    project = Project(tx.user_id, new.title, new.student, Set.of(new.hazards))
     state.save_project(id, project)
     Created(views.of_project(id, project)).respond()
   })
@@ -48,7 +42,7 @@ data NewHazards is Json { hazards: List<Hazard> }
 fn set_hazards(caller: SignedIn<Text>, request: Request, id: Str, new: NewHazards) -> Response {
   database.write(request, caller, (state, tx) => {
     var project = state.own_project(caller, tx, id)
-    project.flags = Set.of(new.hazards)
+    project.set_flags(Set.of(new.hazards))
     state.save_project(id, project)
     http.json_of(200, views.of_project(id, project))
   })

@@ -2,7 +2,7 @@
 // would notice if a rule were weakened or removed.
 
 fn project_of(teacher_id: Str) -> Project {
-  Project { teacher_id, title: "Mazes", student: "Sam", flags: Set.of([:animals]) }
+  Project(teacher_id, "Mazes", "Sam", Set.of([:animals]))
 }
 
 // Returns whether the rules let `user_id` make this edit. Beforehand, Ann has the project "p",
@@ -19,7 +19,7 @@ fn is_allowed(user_id: Str, make_edit: fn(edit State), role: Int = 0) -> Bool {
 
 test "only its teacher adds, changes or removes a project" {
   user = each("ann", "bo")
-  unflagged = Project { ..project_of("ann"), flags: Set() }
+  unflagged = Project("ann", "Mazes", "Sam", Set())
   expect is_allowed(user, state => state.projects.put("q", project_of("ann"))) == (user == "ann")
   expect is_allowed(user, state => state.projects.put("p", unflagged)) == (user == "ann")
   expect is_allowed(user, state => state.projects.remove("p")) == (user == "ann")
