@@ -33,3 +33,7 @@ pub fn State.projects_for(
     if @may_see(caller, project) { some((id, project)) } else { none }
   })
 }
+
+pub fn State.check_seat(self, board: Board, person_id: Str) {
+  if not @sits_on(board, person_id) { fail error.forbidden(code: "not_on_board") }
+}

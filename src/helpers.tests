@@ -87,3 +87,16 @@ pub fn reviewer(name: Str, board: Str) -> TestClient {
   expect organizer().put("/boards/{board}/reviewers/{id_of(person)}", "").status() == 204
   person
 }
+
+// Decides on the PDF that holds this text.
+pub fn decide(
+  person: TestClient,
+  path: Str,
+  board: Str,
+  verdict: Str,
+  text: Str,
+  comment: Str = "",
+) -> Reply {
+  body = json.object().put("verdict", verdict).put("sha256", hash_of(text)).put("comment", comment)
+  person.put("{path}/decisions/{board}", body.finish())
+}

@@ -15,6 +15,7 @@ import ./accounts
 import ./boards
 import ./projects
 import ./protocols
+import ./reviews
 import ./state { database, organizer_role }
 
 const store_options: saved_state.Options = saved_state.Options {
@@ -27,6 +28,7 @@ fn add_routes(edit router: http.Router<Text>, sender: smtp.Address) {
   boards.add_routes(edit router)
   projects.add_routes(edit router)
   protocols.add_routes(edit router)
+  reviews.add_routes(edit router)
   router.health("/healthz", () => true)
   router.background(() => accounts.mail_codes(sender.as_str()))
 }

@@ -2,18 +2,25 @@
 import server/access_test { Customer }
 import server/request_search
 import server/scenarios
-import ./helpers { join, log_in, new_project, organizer, upload, with_server }
+import ./helpers { decide, id_of, join, log_in, new_project, organizer, upload, with_server }
 
 with scenarios
 
+// The organizer stands in for a reviewer here, since both see more than one teacher's projects.
 fn set_up_teacher(name: Str) -> Customer {
   (teacher, spare) = (join(name), log_in(name))
   path = new_project(teacher, ["animals"])
   _ = teacher.get(upload(teacher, path, "by {name}").text_at("protocol.url"))
+  olga = organizer()
+  _ = olga.put("/boards/animal_care/reviewers/{id_of(olga)}", "")
+  for verdict in ["send_back", "approve"] {
+    _ = decide(olga, path, "animal_care", verdict, "by {name}")
+  }
+
   Customer {
     people: [teacher],
-    staff: [organizer()],
-    staff_only: ["/people/*", "/boards/:board/reviewers/*"],
+    staff: [olga],
+    staff_only: ["/people/*", "/boards/:board/reviewers/*", "/projects/:id/decisions/:board"],
     leavers: [(spare, spare.new_request("POST", "/logout", ""))],
   }
 }

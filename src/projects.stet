@@ -32,7 +32,7 @@ fn create(caller: SignedIn<Text>, request: Request, new: NewProject) -> Response
   database.write(request, caller, (state, tx) => {
     id = tx.new_id()
     project = Project(tx.user_id, new.title, new.student, Set.of(new.hazards))
-    state.save_project(id, project)
+    state.add_project(id, project)
     Created(views.of_project(id, project)).respond()
   })
 }

@@ -39,12 +39,19 @@ pub State is saved_state.Stored {
   fn rules(before: State, after: State, edit tx: Tx) {
     State { projects, seats } = after  // A new table won't compile until it's listed here.
 
-    only_own = projects.all_changes(before.projects, (_, old_project, new_project) => {
-      (old_project?.teacher_id else tx.user_id) == tx.user_id
-        and (new_project?.teacher_id else tx.user_id) == tx.user_id
+    by_teacher =
+      projects.all_changes(before.projects, (_, was, now) => is_by_teacher(tx.user_id, was, now))
+    kept_by_teacher =
+      tx.keeps_rule("only its teacher changes a project's flags or file", by_teacher)
+    proved require kept_by_teacher
+
+    by_board = projects.all_changes(before.projects, (_, was, now) => {
+      project = now else return true
+      Board.all.all(board => before.is_by_board(tx.user_id, board, was, project))
     })
 
-    tx.guard_rule("only its teacher changes a project", only_own)
+    kept_by_board = tx.keeps_rule("only a board's reviewers decide for it", by_board)
+    proved require kept_by_board
 
     by_organizer = seats.all_changes(before.seats, (_, _, _) => tx.role >= organizer_role)
     tx.guard_rule("only the organizer says who sits on a board", by_organizer)
@@ -60,6 +67,31 @@ pub State is saved_state.Stored {
       message: "You have too many projects.",
     )
   }
+}
+
+// Whether `user_id` may take a project from `was` to `now`, leaving its decisions aside.
+fn is_by_teacher(user_id: Str, was: Project?, now: Project?) -> Bool {
+  earlier = was else return now?.teacher_id == user_id
+  later = now else return earlier.teacher_id == user_id
+  is_same_plan = later.flags == earlier.flags and later.protocol == earlier.protocol
+  later.teacher_id == earlier.teacher_id and (is_same_plan or earlier.teacher_id == user_id)
+}
+
+// A decision comes into force only by one of the board's reviewers, and otherwise ends only when
+// its file is replaced.
+fn State.is_by_board(self, user_id: Str, board: Board, was: Project?, now: Project) -> Bool {
+  earlier = was?.decision_in_force(board)
+  later = now.decision_in_force(board) else {
+    return if earlier is some(ended) { not now.is_current(ended.sha256) } else { true }
+  }
+
+  is_by_reviewer =
+    later.reviewer_id == user_id and @sits_on(board, user_id) and user_id != now.teacher_id
+  earlier == some(later) or is_by_reviewer
+}
+
+pub fn State.add_project(edit self, id: Str, take project: Project) {
+  @projects.insert(id, project)
 }
 
 pub fn State.save_project(edit self, id: Str, take project: Project) { @projects.put(id, project) }

@@ -1,15 +1,34 @@
 // These tests break each rule in `State.rules` on purpose. The routes never do, so nothing else
 // would notice if a rule were weakened or removed.
+import server/attachments { fake_file }
+import ./project { Decision }
 
 fn project_of(teacher_id: Str) -> Project {
-  Project(teacher_id, "Mazes", "Sam", Set.of([:animals]))
+  var project = Project(teacher_id, "Mazes", "Sam", Set.of([:animals, :people]))
+  project.upload(fake_file("plan"), Moment.epoch())
+  project
 }
 
-// Returns whether the rules let `user_id` make this edit. Beforehand, Ann has the project "p",
-// and Rae sits on the animal-care board.
+fn approved(board: Board, reviewer_id: Str) -> Project {
+  var project = project_of("ann")
+  sha256 = fake_file("plan").sha256
+  project.decide(board, Decision {
+    verdict: :approve,
+    sha256,
+    reviewer_id,
+    comment: "",
+    decided_at: Moment.epoch(),
+  })
+
+  project
+}
+
+// Returns whether the rules let `user_id` make this edit. Beforehand, Ann has the projects "p"
+// and "approved", and Rae sits on the animal-care board.
 fn is_allowed(user_id: Str, make_edit: fn(edit State), role: Int = 0) -> Bool {
   var before = State {}
   before.projects.put("p", project_of("ann"))
+  before.projects.put("approved", approved(:animal_care, "rae"))
   before.seat(:animal_care, "rae")
   var after = copy before, tx = saved_state.fake_tx(user_id, Moment.epoch(), role)
   make_edit(edit after)
@@ -19,7 +38,10 @@ fn is_allowed(user_id: Str, make_edit: fn(edit State), role: Int = 0) -> Bool {
 
 test "only its teacher adds, changes or removes a project" {
   user = each("ann", "bo")
-  unflagged = Project("ann", "Mazes", "Sam", Set())
+  var unflagged = project_of("ann"), revised = project_of("ann")
+  unflagged.set_flags(Set())
+  revised.upload(fake_file("revised plan"), Moment.epoch())
+  expect is_allowed(user, state => state.projects.put("p", revised)) == (user == "ann")
   expect is_allowed(user, state => state.projects.put("q", project_of("ann"))) == (user == "ann")
   expect is_allowed(user, state => state.projects.put("p", unflagged)) == (user == "ann")
   expect is_allowed(user, state => state.projects.remove("p")) == (user == "ann")
@@ -29,7 +51,7 @@ test "only its teacher adds, changes or removes a project" {
 test "a teacher has at most 1,000 projects" {
   count = each(1_000, 1_001)
   is_saved = is_allowed("ann", state => {
-    for i in 1..count { state.projects.put("{i}", project_of("ann")) }
+    for i in 2..count { state.projects.put("{i}", project_of("ann")) }
   })
 
   expect is_saved == (count == 1_000)
@@ -40,4 +62,19 @@ test "only the organizer says who sits on a board" {
   expect is_allowed("bo", state => state.seat(:animal_care, "bo"), role) == (role == organizer_role)
   expect is_allowed("bo", state => state.unseat(:animal_care, "rae"), role)
     == (role == organizer_role)
+}
+
+test "only a board's reviewers decide for it, each in their own name" {
+  expect is_allowed("rae", state => state.projects.put("p", approved(:animal_care, "rae")))
+  expect not is_allowed("rae", state => state.projects.put("p", approved(:human_subjects, "rae")))
+  expect not is_allowed("rae", state => state.projects.put("p", approved(:animal_care, "rob")))
+  expect not is_allowed("bo", state => state.projects.put("p", approved(:animal_care, "bo")))
+  expect not is_allowed("ann", state => state.projects.put("new", approved(:animal_care, "rae")))
+}
+
+test "a teacher ends a decision only by replacing its file" {
+  var revised = approved(:animal_care, "rae")
+  revised.upload(fake_file("revised plan"), Moment.epoch())
+  expect is_allowed("ann", state => state.projects.put("approved", revised))
+  expect not is_allowed("ann", state => state.projects.put("approved", project_of("ann")))
 }

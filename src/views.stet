@@ -4,9 +4,21 @@ import json { Json }
 import server/http
 import server/store
 import ./hazards { Board, Hazard }
-import ./project { Project, Protocol }
+import ./project { Project, Protocol, Standing, Status, Verdict }
 
 pub data ProtocolView { sha256: Text, bytes: Int, uploaded_at: Moment, url: Text }
+
+pub data DecisionView {
+  verdict: Verdict,
+  sha256: Text,
+  reviewer_id: Text,
+  comment: Text,
+  decided_at: Moment,
+  is_revoked: Bool,
+}
+
+pub data ReviewView { board: Board, standing: Standing, last_decision: DecisionView? }
+pub ReviewView is Json { writes_null = true }
 
 pub data ProjectView {
   id: Text,
@@ -16,6 +28,8 @@ pub data ProjectView {
   hazards: List<Hazard>,
   required_boards: List<Board>,
   protocol: ProtocolView?,
+  status: Status,
+  reviews: List<ReviewView>,
 }
 
 pub ProjectView is Json { writes_null = true }
@@ -29,15 +43,33 @@ fn of_protocol(project_id: Str, protocol: Protocol) -> ProtocolView {
   }
 }
 
+fn of_review(project: Project, board: Board) -> ReviewView {
+  last_decision = project.decisions.get(board).map(decision => DecisionView {
+    verdict: decision.verdict,
+    sha256: decision.sha256,
+    reviewer_id: decision.reviewer_id,
+    comment: decision.comment,
+    decided_at: decision.decided_at,
+    is_revoked: decision.is_revoked,
+  })
+
+  ReviewView { board, standing: project.standing(board), last_decision }
+}
+
 pub fn of_project(id: Str, project: Project) -> ProjectView {
+  claim result.status == project.status()
+
+  required_boards = Board.all.filter(board => project.requires(board))
   ProjectView {
     id,
     teacher_id: project.teacher_id,
     title: project.title,
     student: project.student,
     hazards: Hazard.all.filter(hazard => project.flags.has(hazard)),
-    required_boards: Board.all.filter(board => project.requires(board)),
+    required_boards,
     protocol: project.protocol.map(protocol => of_protocol(id, protocol)),
+    status: project.status(),
+    reviews: required_boards.map(board => of_review(project, board)),
   }
 }
 

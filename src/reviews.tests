@@ -1,0 +1,99 @@
+import tasks
+import server/scenarios
+import ./helpers {
+  decide, hash_of, id_of, join, new_project, organizer, reviewer, set_flags, upload, with_server,
+}
+
+with scenarios
+
+test "a protocol is sent back, revised and cleared, and a later revision undoes that" {
+  with_server(() => {
+    (ann, hal, rae) =
+      (join("ann"), reviewer("hal", "human_subjects"), reviewer("rae", "animal_care"))
+    path = new_project(ann, ["people", "animals"])
+    expect ann.get(path).text_at("status") == "awaiting_protocol"
+    expect upload(ann, path, "one").text_at("status") == "in_review"
+    expect decide(hal, path, "human_subjects", "approve", "one").text_at("status") == "in_review"
+    expect decide(rae, path, "animal_care", "send_back", "one", "No water?").text_at("status")
+      == "sent_back"
+
+    revised = upload(ann, path, "two")
+    expect revised.text_at("reviews.0.standing") == "pending"
+    expect revised.text_at("reviews.0.last_decision.sha256") == hash_of("one")
+    expect revised.json_at("reviews.0.last_decision.is_revoked") == "true"
+    expect revised.text_at("reviews.1.last_decision.comment") == "No water?"
+    expect decide(rae, path, "animal_care", "approve", "two").text_at("status") == "in_review"
+    expect decide(hal, path, "human_subjects", "approve", "two").text_at("status") == "cleared"
+
+    expect set_flags(ann, path, ["animals"]).text_at("status") == "cleared"
+    expect set_flags(ann, path, ["animals", "microbes"]).text_at("status") == "in_review"
+    expect set_flags(ann, path, ["animals"]).text_at("status") == "cleared"
+    expect upload(ann, path, "three").text_at("status") == "in_review"
+  })
+}
+
+test "a decision is refused unless it's by a required board's reviewer, on the current file" {
+  with_server(() => {
+    (ann, hal, rae) = (
+      reviewer("ann", "animal_care"),
+      reviewer("hal", "human_subjects"),
+      reviewer("rae", "animal_care"),
+    )
+    path = new_project(ann, ["people", "animals"])
+    expect decide(rae, path, "animal_care", "approve", "one").text_at("error") == "not_current"
+    _ = upload(ann, path, "one")
+    _ = upload(ann, path, "two")
+    expect decide(rae, path, "animal_care", "approve", "one").text_at("error") == "not_current"
+    for (person, code) in [
+      (ann, "own_project"),
+      (hal, "not_on_board"),
+      (organizer(), "not_on_board"),
+    ] {
+      refused = decide(person, path, "animal_care", "approve", "two")
+      expect refused.status() == 403 and refused.text_at("error") == code
+    }
+
+    expect decide(join("bo"), path, "animal_care", "approve", "two").status() == 404
+    _ = organizer().put("/boards/scientific_review/reviewers/{id_of(rae)}", "")
+    expect decide(rae, path, "scientific_review", "approve", "two").text_at("error")
+      == "not_required"
+    expect ann.get(path).json_at("reviews.1.last_decision") == "null"
+  })
+}
+
+test "an approval that races a revision never clears the new file" {
+  with_server(() => {
+    (ann, rae) = (join("ann"), reviewer("rae", "animal_care"))
+    path = new_project(ann, ["animals"])
+    _ = upload(ann, path, "one")
+    (revision, approval) = simulate(
+      only: [],
+      () => tasks.all(
+        () => upload(ann, path, "two"),
+        () => decide(rae, path, "animal_care", "approve", "one"),
+      ),
+    )
+
+    // If the approval came first, the revision's reply shows it.
+    was_first = revision.json_at("reviews.0.last_decision") != "null"
+    expect approval.status() == if was_first { 200 } else { 409 }
+    expect ann.get(path).text_at("status") == "in_review"
+  })
+}
+
+test "an approval that races a send-back never erases it" {
+  with_server(() => {
+    (ann, rae, rob) = (join("ann"), reviewer("rae", "animal_care"), reviewer("rob", "animal_care"))
+    path = new_project(ann, ["animals"])
+    _ = upload(ann, path, "one")
+    _ = simulate(
+      only: [],
+      () => tasks.all(
+        () => decide(rob, path, "animal_care", "send_back", "one"),
+        () => decide(rae, path, "animal_care", "approve", "one"),
+      ),
+    )
+
+    expect ann.get(path).text_at("status") == "sent_back"
+  })
+}
