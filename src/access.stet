@@ -37,3 +37,17 @@ pub fn State.projects_for(
 pub fn State.check_seat(self, board: Board, person_id: Str) {
   if not @sits_on(board, person_id) { fail error.forbidden(code: "not_on_board") }
 }
+
+// Returns a page of the projects that wait for this board, starting with the oldest upload.
+pub fn State.queue_for(
+  self,
+  caller: SignedIn<Text>,
+  board: Board,
+  from: Str,
+  limit: Int,
+) -> store.Page<(Text, Project)> {
+  @check_seat(board, caller.id)
+  @projects.all_by(it => it.queue).under(board.name).page(from, limit, (id, project) => {
+    if @may_see(caller, project) { some((id, project)) } else { none }
+  })
+}

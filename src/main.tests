@@ -2,6 +2,7 @@
 import server/access_test { Customer }
 import server/request_search
 import server/scenarios
+import ./hazards { Board }
 import ./helpers { decide, id_of, join, log_in, new_project, organizer, upload, with_server }
 
 with scenarios
@@ -11,8 +12,12 @@ fn set_up_teacher(name: Str) -> Customer {
   (teacher, spare) = (join(name), log_in(name))
   path = new_project(teacher, ["animals"])
   _ = teacher.get(upload(teacher, path, "by {name}").text_at("protocol.url"))
+  _ = upload(teacher, new_project(teacher, ["people", "animals", "microbes"]), "waiting, by {name}")
   olga = organizer()
-  _ = olga.put("/boards/animal_care/reviewers/{id_of(olga)}", "")
+  for board in Board.all {
+    _ = olga.put("/boards/{board.name}/reviewers/{id_of(olga)}", "")
+  }
+
   for verdict in ["send_back", "approve"] {
     _ = decide(olga, path, "animal_care", verdict, "by {name}")
   }
@@ -20,7 +25,7 @@ fn set_up_teacher(name: Str) -> Customer {
   Customer {
     people: [teacher],
     staff: [olga],
-    staff_only: ["/people/*", "/boards/:board/reviewers/*", "/projects/:id/decisions/:board"],
+    staff_only: ["/people/*", "/boards/*", "/projects/:id/decisions/:board"],
     leavers: [(spare, spare.new_request("POST", "/logout", ""))],
   }
 }

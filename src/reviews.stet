@@ -2,14 +2,37 @@
 import error
 import json { Json }
 import server/http { Request, Response, SignedIn }
+import server/updates
 import server/verbs { Verbs }
 import ./hazards { Board }
 import ./project { Comment, Decision, Refusal, Verdict }
 import ./state { database }
-import ./views
+import ./views { Page, Paging, ProjectView }
 
 pub fn add_routes(edit router: http.Router<Text>) {
+  router.read("GET /boards/:board/queue", list_queue)
+  router.stream("GET /boards/:board/events", watch_queue)
   router.write("PUT /projects/:id/decisions/:board", record_decision)
+}
+
+fn list_queue(
+  caller: SignedIn<Text>,
+  request: Request,
+  board: Board,
+  paging: Paging,
+) -> Page<ProjectView> {
+  database.read(
+    request,
+    state => views.of_page(state.queue_for(caller, board, paging.from, paging.limit)),
+  )
+}
+
+// Sends the event `changed` whenever the queue should be read again.
+fn watch_queue(caller: SignedIn<Text>, edit out: http.Stream, board: Board, request: Request) {
+  updates.notify_on_change(request, caller.id, edit out, () => {
+    state = database.state()
+    if state.sits_on(board, caller.id) { some(state.queue_version(board)) } else { none }
+  })
 }
 
 data NewDecision is Json { verdict: Verdict, sha256: Text, comment: Comment = "" }

@@ -1,5 +1,5 @@
 import tasks
-import server/scenarios
+import server/scenarios { TestClient, wait }
 import ./helpers {
   decide, hash_of, id_of, join, new_project, organizer, reviewer, set_flags, upload, with_server,
 }
@@ -95,5 +95,66 @@ test "an approval that races a send-back never erases it" {
     )
 
     expect ann.get(path).text_at("status") == "sent_back"
+  })
+}
+
+// Returns the paths of the projects in the animal-care board's queue, read one to a page.
+fn queue(person: TestClient) -> List<Text> {
+  var paths = List<Text>(), from = ""
+  loop {
+    page = person.get("/boards/animal_care/queue?limit=1&from={from}")
+    if page.int_at("items.size") == 1 { paths.push("/projects/{page.text_at("items.0.id")}") }
+    if page.json_at("next") == "null" { return paths }
+    from = page.text_at("next")
+  }
+}
+
+test "a queue has the files that wait for its board, starting with the oldest" {
+  with_server(() => {
+    (ann, rae) = (join("ann"), reviewer("rae", "animal_care"))
+    (mice, fish) = (new_project(ann, ["animals"]), new_project(ann, ["animals", "people"]))
+    _ = upload(ann, new_project(ann, ["people"]), "survey")
+    expect queue(rae).is_empty()
+
+    for path in [fish, mice] {
+      _ = upload(ann, path, "one")
+      wait(1s)
+    }
+
+    expect queue(rae) == [fish, mice]
+    _ = decide(rae, fish, "animal_care", "send_back", "one")
+    expect queue(rae) == [mice]
+    _ = upload(ann, fish, "two")
+    expect queue(rae) == [mice, fish]
+    _ = decide(rae, mice, "animal_care", "approve", "one")
+    _ = set_flags(ann, fish, ["people"])
+    expect queue(rae).is_empty()
+    expect ann.get("/boards/animal_care/queue").status() == 403
+    expect rae.get("/boards/human_subjects/queue").status() == 403
+  })
+}
+
+test "a reviewer hears at once of each change to their queue, and of no other" {
+  with_server(() => {
+    (ann, rae) = (join("ann"), reviewer("rae", "animal_care"))
+    expect ann.stream("/boards/animal_care/events").response.status() == 403
+    live = rae.stream("/boards/animal_care/events")
+    expect live.read_for(200ms).size == 1
+
+    path = new_project(ann, ["animals"])
+    _ = upload(ann, new_project(ann, ["people"]), "survey")
+    expect live.read_for(2s).is_empty()
+
+    for (file, events) in [("one", 1), ("two", 1), ("two", 0)] {
+      _ = upload(ann, path, file)
+      expect live.read_for(200ms).size == events
+    }
+
+    _ = decide(rae, path, "animal_care", "approve", "two")
+    expect live.read_for(200ms).size == 1
+
+    _ = organizer().delete("/boards/animal_care/reviewers/{id_of(rae)}")
+    _ = upload(ann, path, "three")
+    expect live.next(2s).is_closed()
   })
 }

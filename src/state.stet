@@ -13,10 +13,17 @@ pub const organizer_role = 1
 
 const max_projects_per_teacher = 1_000
 
-pub data ProjectIndexes { teacher: store.Index<Text> }
+// `queue` has the projects that wait for each board, by the board's name and the time of upload.
+pub data ProjectIndexes { teacher: store.Index<Text>, queue: store.Index<(Text, Moment)> }
 
 pub ProjectIndexes is store.Indexes<Text, Project> {
-  fn add_keys(edit self, _id: Text, project: Project) { @teacher.add(project.teacher_id) }
+  fn add_keys(edit self, _id: Text, project: Project) {
+    @teacher.add(project.teacher_id)
+    protocol = project.protocol else return
+    for board in Board.all {
+      if project.standing(board) is :pending { @queue.add((board.name, protocol.uploaded_at)) }
+    }
+  }
 }
 
 pub data Seat {}
@@ -25,6 +32,7 @@ pub type State {
   projects: store.Table<Text, Project, store.InMemory, ProjectIndexes> = store.Table(),
   // by the board's name and the reviewer's id
   seats: store.Table<(Text, Text), Seat> = store.Table(),
+  queue_versions: store.Table<Text, Int> = store.Table(),  // by the board's name
 }
 
 pub State is store.Tables
@@ -37,7 +45,8 @@ pub State is saved_state.Stored {
   keeps_files = true
 
   fn rules(before: State, after: State, edit tx: Tx) {
-    State { projects, seats } = after  // A new table won't compile until it's listed here.
+    // A new table won't compile until it's listed here.
+    State { projects, seats, queue_versions: _ } = after
 
     by_teacher =
       projects.all_changes(before.projects, (_, was, now) => is_by_teacher(tx.user_id, was, now))
@@ -90,11 +99,33 @@ fn State.is_by_board(self, user_id: Str, board: Board, was: Project?, now: Proje
   earlier == some(later) or is_by_reviewer
 }
 
-pub fn State.add_project(edit self, id: Str, take project: Project) {
+// ## Projects
+
+pub fn State.add_project(edit self, id: Str, project: Project) {
   @projects.insert(id, project)
+  @announce(none, project)
 }
 
-pub fn State.save_project(edit self, id: Str, take project: Project) { @projects.put(id, project) }
+pub fn State.save_project(edit self, id: Str, project: Project) {
+  was = @projects.get(id) else panic("only a project that was found is saved")
+  if was == project { return }
+  @projects.put(id, project)
+  @announce(was, project)
+}
+
+// Lets people know of a change to a project. Every edit of `projects` has to end with this.
+fn State.announce(edit self, was: Project?, now: Project?) {
+  for board in Board.all {
+    if was?.standing(board) == :pending or now?.standing(board) == :pending {
+      @queue_versions.put(board.name, @queue_version(board) + 1)
+    }
+  }
+}
+
+// ## Boards
+
+// This rises with each change to the board's queue, or to a project in it.
+pub fn State.queue_version(self, board: Board) -> Int { @queue_versions.get(board.name) else 0 }
 
 pub fn State.sits_on(self, board: Board, person_id: Str) -> Bool {
   @seats.has((board.name, person_id))
