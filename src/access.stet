@@ -22,15 +22,18 @@ pub fn State.own_project(self, caller: SignedIn<Text>, tx: Tx, id: Str) -> Proje
   project
 }
 
-// Returns a page of the projects that the caller may see, oldest first, each with its id.
+// Returns a page of the projects that the caller may see, oldest first, each with its id. With a
+// `status`, it has only those in that status.
 pub fn State.projects_for(
   self,
   caller: SignedIn<Text>,
+  status: Status?,
   from: Str,
   limit: Int,
 ) -> store.Page<(Text, Project)> {
   @projects.all().page(from, limit, (id, project) => {
-    if @may_see(caller, project) { some((id, project)) } else { none }
+    is_wanted = status is none or status == project.status()
+    if is_wanted and @may_see(caller, project) { some((id, project)) } else { none }
   })
 }
 

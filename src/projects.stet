@@ -3,21 +3,24 @@ import json { Json }
 import server/http { Created, Reply, Request, Response, SignedIn }
 import server/verbs { Verbs }
 import ./hazards { Hazard }
-import ./project { Name, Project }
+import ./project { Name, Project, Status }
 import ./state { database }
-import ./views { Page, Paging, ProjectView }
+import ./views { Page, PageSize, ProjectView }
 
 pub fn add_routes(edit router: http.Router<Text>) {
   router.read("GET /projects", list)
   router.read("GET /projects/:id", show)
   router.write("POST /projects", create)
   router.write("PUT /projects/:id/hazards", set_hazards)
+  router.write("DELETE /projects/:id", withdraw)
 }
 
-fn list(caller: SignedIn<Text>, request: Request, paging: Paging) -> Page<ProjectView> {
+data Wanted is http.Query { status: Status?, from: Text = "", limit: PageSize = 50 }
+
+fn list(caller: SignedIn<Text>, request: Request, wanted: Wanted) -> Page<ProjectView> {
   database.read(
     request,
-    state => views.of_page(state.projects_for(caller, paging.from, paging.limit)),
+    state => views.of_page(state.projects_for(caller, wanted.status, wanted.from, wanted.limit)),
   )
 }
 
@@ -45,5 +48,13 @@ fn set_hazards(caller: SignedIn<Text>, request: Request, id: Str, new: NewHazard
     project.set_flags(Set.of(new.hazards))
     state.save_project(id, project)
     http.json_of(200, views.of_project(id, project))
+  })
+}
+
+fn withdraw(caller: SignedIn<Text>, request: Request, id: Str) -> Response {
+  database.write(request, caller, (state, tx) => {
+    _ = state.own_project(caller, tx, id)
+    state.remove_project(id)
+    http.empty(204)
   })
 }

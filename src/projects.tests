@@ -1,5 +1,7 @@
-import server/scenarios { anonymous }
-import ./helpers { join, new_project, organizer, register, set_flags, with_server }
+import server/scenarios { anonymous, becomes_true, count_files_containing }
+import ./helpers {
+  join, new_project, organizer, register, reviewer, set_flags, upload, with_server,
+}
 
 with scenarios
 
@@ -61,5 +63,34 @@ test "projects are listed in pages, oldest first" {
     expect "/projects/{second.text_at("items.0.id")}" == paths[2]
     expect second.json_at("next") == "null"
     expect organizer().get("/projects").int_at("items.size") == 3
+  })
+}
+
+test "the organizer lists the projects that are cleared for judging day" {
+  with_server(() => {
+    (olga, ann) = (organizer(), join("ann"))
+    (safe, risky, _) = (new_project(ann, []), new_project(ann, ["microbes"]), new_project(ann, []))
+    for path in [safe, risky] { _ = upload(ann, path, "plan") }
+    cleared = olga.get("/projects?status=cleared")
+    expect cleared.int_at("items.size") == 1 and "/projects/{cleared.text_at("items.0.id")}" == safe
+    expect olga.get("/projects?status=fine").status() == 400
+  })
+}
+
+test "its teacher withdraws a project, which leaves the queues and frees its file" {
+  with_server(() => {
+    (ann, rae) = (join("ann"), reviewer("rae", "animal_care"))
+    path = new_project(ann, ["animals"])
+    _ = upload(ann, path, "maze plan")
+    live = rae.stream("/boards/animal_care/events")
+    expect live.read_for(200ms).size == 1
+
+    expect rae.delete(path).status() == 403
+    expect ann.delete(path).status() == 204
+    expect ann.get(path).status() == 404
+    expect live.read_for(200ms).size == 1
+    expect rae.get("/boards/animal_care/queue").int_at("items.size") == 0
+    live.close()
+    expect becomes_true(5m, () => count_files_containing("maze plan") == 0)
   })
 }

@@ -6,7 +6,7 @@ import server/http { SignedIn }
 import server/saved_state { Tx }
 import server/store
 import ./hazards { Board }
-import ./project { Project }
+import ./project { Project, Status }
 
 // Teachers and reviewers have role 0.
 pub const organizer_role = 1
@@ -111,6 +111,12 @@ pub fn State.save_project(edit self, id: Str, project: Project) {
   if was == project { return }
   @projects.put(id, project)
   @announce(was, project)
+}
+
+pub fn State.remove_project(edit self, id: Str) {
+  was = @projects.get(id) else panic("only a project that was found is removed")
+  @projects.remove(id)
+  @announce(was, none)
 }
 
 // Lets people know of a change to a project. Every edit of `projects` has to end with this.
