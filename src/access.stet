@@ -2,17 +2,20 @@
 // project.
 part of state
 
-fn State.may_see(self, caller: SignedIn<Text>, project: Project) -> Bool {
-  caller.role >= organizer_role
-    or project.teacher_id == caller.id
-    or Board.all.any(board => project.requires(board) and @sits_on(board, caller.id))
+fn State.may_see(self, person_id: Str, role: Int, project: Project) -> Bool {
+  role >= organizer_role
+    or project.teacher_id == person_id
+    or Board.all.any(board => project.requires(board) and @sits_on(board, person_id))
+}
+
+pub fn State.project_seen_by(self, person_id: Str, role: Int, id: Str) -> Project? {
+  project = try @projects.get(id)
+  if @may_see(person_id, role, project) { project } else { none }
 }
 
 // A project that the caller may not see gets 404, as if it didn't exist.
 pub fn State.project_for(self, caller: SignedIn<Text>, id: Str) -> Project {
-  project = error.found(@projects.get(id))
-  if not @may_see(caller, project) { fail error.not_found() }
-  project
+  error.found(@project_seen_by(caller.id, caller.role, id))
 }
 
 // Returns a project for its teacher to change.
@@ -33,7 +36,7 @@ pub fn State.projects_for(
 ) -> store.Page<(Text, Project)> {
   @projects.all().page(from, limit, (id, project) => {
     is_wanted = status is none or status == project.status()
-    if is_wanted and @may_see(caller, project) { some((id, project)) } else { none }
+    if is_wanted and @may_see(caller.id, caller.role, project) { some((id, project)) } else { none }
   })
 }
 
@@ -51,6 +54,6 @@ pub fn State.queue_for(
 ) -> store.Page<(Text, Project)> {
   @check_seat(board, caller.id)
   @projects.all_by(it => it.queue).under(board.name).page(from, limit, (id, project) => {
-    if @may_see(caller, project) { some((id, project)) } else { none }
+    if @may_see(caller.id, caller.role, project) { some((id, project)) } else { none }
   })
 }

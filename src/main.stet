@@ -13,6 +13,7 @@ import server/members
 import server/saved_state
 import ./accounts
 import ./boards
+import ./notices
 import ./projects
 import ./protocols
 import ./reviews
@@ -31,6 +32,7 @@ fn add_routes(edit router: http.Router<Text>, sender: smtp.Address) {
   reviews.add_routes(edit router)
   router.health("/healthz", () => true)
   router.background(() => accounts.mail_codes(sender.as_str()))
+  router.background(() => notices.send_queued(sender))
 }
 
 fn sign_in(request: http.SignInRequest) -> auth.SignIn<Text> {

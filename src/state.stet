@@ -6,6 +6,7 @@ import server/http { SignedIn }
 import server/saved_state { Tx }
 import server/store
 import ./hazards { Board }
+import ./notices
 import ./project { Project, Status }
 
 // Teachers and reviewers have role 0.
@@ -101,26 +102,27 @@ fn State.is_by_board(self, user_id: Str, board: Board, was: Project?, now: Proje
 
 // ## Projects
 
-pub fn State.add_project(edit self, id: Str, project: Project) {
+pub fn State.add_project(edit self, edit tx: Tx, id: Str, project: Project) {
   @projects.insert(id, project)
-  @announce(none, project)
+  @announce(edit tx, id, none, project)
 }
 
-pub fn State.save_project(edit self, id: Str, project: Project) {
+pub fn State.save_project(edit self, edit tx: Tx, id: Str, project: Project) {
   was = @projects.get(id) else panic("only a project that was found is saved")
   if was == project { return }
   @projects.put(id, project)
-  @announce(was, project)
+  @announce(edit tx, id, was, project)
 }
 
-pub fn State.remove_project(edit self, id: Str) {
+pub fn State.remove_project(edit self, edit tx: Tx, id: Str) {
   was = @projects.get(id) else panic("only a project that was found is removed")
   @projects.remove(id)
-  @announce(was, none)
+  @announce(edit tx, id, was, none)
 }
 
 // Lets people know of a change to a project. Every edit of `projects` has to end with this.
-fn State.announce(edit self, was: Project?, now: Project?) {
+fn State.announce(edit self, edit tx: Tx, id: Str, was: Project?, now: Project?) {
+  notices.queue(self, edit tx, id, was, now)
   for board in Board.all {
     if was?.standing(board) == :pending or now?.standing(board) == :pending {
       @queue_versions.put(board.name, @queue_version(board) + 1)

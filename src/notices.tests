@@ -1,0 +1,114 @@
+import server/scenarios { Reply, checkpoint, last_as_reply, power_loss, set_peer, start, wait }
+import ./helpers {
+  address_of, decide, id_of, join, new_project, organizer, reviewer, set_flags, upload, with_server,
+}
+
+with scenarios
+
+// Takes the step, and returns each mail that it leads to, as its recipient and its summary.
+fn mails_after(step: fn()) -> List<Text> {
+  since = checkpoint()
+  step()
+  wait(5s)
+  var mails = List<Text>()
+  for name in ["ann", "hal", "olga", "rae", "rob"] {
+    for call in since.outgoing_calls("MAIL {address_of(name)}") {
+      mails.push("{name} {last_as_reply([call]).header("subject").trim_suffix(" Mazes by ann")}")
+    }
+  }
+
+  mails
+}
+
+test "each change to the needed approvals is mailed to the teacher and the boards concerned" {
+  with_server(() => {
+    (ann, hal) = (join("ann"), reviewer("hal", "human_subjects"))
+    (rae, _) = (reviewer("rae", "animal_care"), reviewer("rob", "animal_care"))
+    var path = ""
+    expect mails_after(() => { path = new_project(ann, ["people"]) })
+      == ["ann [protocol needed]", "hal [human-subjects board: required, once there's a protocol]"]
+
+    needs_hal = "hal [human-subjects board: approval needed]"
+    expect mails_after(() => { _ = upload(ann, path, "one") }) == ["ann [in review]", needs_hal]
+    expect mails_after(() => { _ = upload(ann, path, "two") }) == ["ann [in review]", needs_hal]
+    expect mails_after(() => { _ = decide(hal, path, "human_subjects", "approve", "two") })
+      == ["ann [cleared]", "hal [human-subjects board: approved]"]
+
+    expect mails_after(() => { _ = set_flags(ann, path, ["people", "animals"]) }) == [
+      "ann [in review]",
+      "rae [animal-care board: approval needed]",
+      "rob [animal-care board: approval needed]",
+    ]
+    expect mails_after(() => { _ = decide(rae, path, "animal_care", "send_back", "two") }) == [
+      "ann [sent back]",
+      "rae [animal-care board: sent back]",
+      "rob [animal-care board: sent back]",
+    ]
+    expect mails_after(() => { _ = set_flags(ann, path, ["people"]) }) == [
+      "ann [cleared]",
+      "rae [animal-care board: not required]",
+      "rob [animal-care board: not required]",
+    ]
+
+    expect mails_after(() => { _ = upload(ann, path, "three") }) == ["ann [in review]", needs_hal]
+    expect mails_after(() => { _ = ann.delete(path) })
+      == ["ann [withdrawn]", "hal [human-subjects board: not required]"]
+  })
+}
+
+test "nobody is mailed about a change that leaves the needed approvals as they were" {
+  with_server(() => {
+    (ann, _) = (join("ann"), reviewer("rae", "scientific_review"))
+    path = new_project(ann, ["chemicals"])
+    wait(5s)
+    expect mails_after(() => { _ = upload(ann, path, "one") }).size == 2
+    expect mails_after(() => { _ = upload(ann, path, "one") }).is_empty()
+    expect mails_after(() => { _ = set_flags(ann, path, ["chemicals", "microbes"]) }).is_empty()
+  })
+}
+
+test "the teacher's mail says what happened, and quotes the reviewer" {
+  with_server(() => {
+    (ann, rae) = (join("ann"), reviewer("rae", "animal_care"))
+    path = new_project(ann, ["animals"])
+    _ = upload(ann, path, "one")
+    wait(5s)
+    since = checkpoint()
+    _ = decide(rae, path, "animal_care", "send_back", "one", "No water?\nNo food?")
+    wait(5s)
+    sent = last_as_reply(since.outgoing_calls("MAIL ann@example.com"))
+    expect sent.contains("A board gave its decision.")
+    expect sent.body.lines()
+      .join("|")
+      .contains("- animal-care board: sent back|  > No water?|  > No food?|")
+  })
+}
+
+test "mail outlasts an outage and a power cut, isn't stale, and skips those who've left" {
+  with_server(() => {
+    (olga, ann) = (organizer(), join("ann"))
+    (rae, rob, hal) = (
+      reviewer("rae", "animal_care"),
+      reviewer("rob", "animal_care"),
+      reviewer("hal", "animal_care"),
+    )
+    path = new_project(ann, ["animals"])
+    _ = upload(ann, path, "one")
+    wait(5s)
+
+    set_peer("smtp", :down)
+    expect decide(rae, path, "animal_care", "approve", "one").text_at("status") == "cleared"
+    _ = upload(ann, path, "two")
+    _ = olga.delete("/boards/animal_care/reviewers/{id_of(rob)}")
+    _ = olga.patch("/people/{id_of(hal)}", `{"disabled":true}`)
+    wait(1m)
+    power_loss()
+    start([])
+
+    needs_rae = "rae [animal-care board: approval needed]"
+    expect mails_after(() => {
+      set_peer("smtp", :ok)
+      wait(15m)
+    }) == ["ann [in review]", "ann [in review]", needs_rae, needs_rae]
+  })
+}
