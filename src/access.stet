@@ -2,13 +2,24 @@
 // project.
 part of state
 
+// Who may see a project, flag by flag, for the claims below.
+spec fn State.is_involved(self, person_id: Str, role: Int, project: Project) -> Bool {
+  role >= organizer_role or project.teacher_id == person_id or any hazard: Hazard {
+    project.flags.has(hazard) and @seats.row((hazard.board.name, person_id)) is not none
+  }
+}
+
 fn State.may_see(self, person_id: Str, role: Int, project: Project) -> Bool {
+  claim result == @is_involved(person_id, role, project)
+
   role >= organizer_role
     or project.teacher_id == person_id
     or Board.all.any(board => project.requires(board) and @sits_on(board, person_id))
 }
 
 pub fn State.project_seen_by(self, person_id: Str, role: Int, id: Str) -> Project? {
+  claim if result is some(seen) { @is_involved(person_id, role, seen) }
+
   project = try @projects.get(id)
   if @may_see(person_id, role, project) { project } else { none }
 }
@@ -34,6 +45,8 @@ pub fn State.projects_for(
   from: Str,
   limit: Int,
 ) -> store.Page<(Text, Project)> {
+  claim every item in result.items { @is_involved(caller.id, caller.role, item.1) }
+
   @projects.all().page(from, limit, (id, project) => {
     is_wanted = status is none or status == project.status()
     if is_wanted and @may_see(caller.id, caller.role, project) { some((id, project)) } else { none }
@@ -52,6 +65,10 @@ pub fn State.queue_for(
   from: Str,
   limit: Int,
 ) -> store.Page<(Text, Project)> {
+  claim if succeeds {
+    every item in result.items { @is_involved(caller.id, caller.role, item.1) }
+  }
+
   @check_seat(board, caller.id)
   @projects.all_by(it => it.queue).under(board.name).page(from, limit, (id, project) => {
     if @may_see(caller.id, caller.role, project) { some((id, project)) } else { none }

@@ -1,9 +1,12 @@
 // Tests of the whole server, which find each route by themselves.
 import server/access_test { Customer }
 import server/request_search
-import server/scenarios
+import server/scenarios { anonymous }
+import server/two_worlds
 import ./hazards { Board }
-import ./helpers { decide, id_of, join, log_in, new_project, organizer, upload, with_server }
+import ./helpers {
+  decide, id_of, join, log_in, new_project, organizer, reviewer, upload, with_server,
+}
 
 with scenarios
 
@@ -37,4 +40,23 @@ test "each route keeps teachers apart" {
 
 test "no sequence of requests breaks a rule" (seed: request_search.Seed) {
   request_search.run(with_server, seed, set_up_teacher)
+}
+
+// This runs in two worlds, and Ann has her project in only one. The others try every route, and
+// must be sent the same in both. Logging in is left out, because the test would replay the
+// organizer's password as Bo, and take the new random token for a leak.
+test "other teachers and other boards can't tell that Ann has a project" {
+  set_time_limit(5m)
+  two_worlds.run(with_server, except: ["POST /login"], worlds => {
+    (ann, bo, hal) = (join("ann"), join("bo"), reviewer("hal", "human_subjects"))
+    _ = worlds.secretly(
+      owner: ann,
+      outsiders: [bo, hal, anonymous()],
+      () => upload(ann, new_project(ann, ["animals"]), "plan"),
+    )
+
+    for outsider in [bo, hal, anonymous()] {
+      _ = outsider.delete("/boards/animal_care/reviewers/{id_of(hal)}")
+    }
+  })
 }

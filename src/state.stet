@@ -5,7 +5,7 @@ import error
 import server/http { SignedIn }
 import server/saved_state { Tx }
 import server/store
-import ./hazards { Board }
+import ./hazards { Board, Hazard }
 import ./notices
 import ./project { Project, Status }
 
