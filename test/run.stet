@@ -1,20 +1,29 @@
-// Checks the built server, with real sockets and files.
+// Runs the largest inputs through the built server, with real sockets and files.
 import exec
+import io
 import json { Json }
 import settings
+import tasks
 import unix
 import web
 
 data Login is Json { name: Text, password: Text }
 data Joined is Json { token: Text }
-data Project is Json { id: Text }
+data Person is Json { id: Text }
+data Protocol is Json { sha256: Text }
+data Project is Json { id: Text, status: Text, protocol: Protocol? }
+data Page is Json { items: List<Project>, next: Text? }
+
+const password = "a long password"
+const largest_protocol = 25 << 20
+const most_projects = 1_000
 
 // Starts the server, and waits until it says that it's ready.
 fn start() -> exec.Child {
   program = settings.program("PROGRAM") else panic("PROGRAM isn't set")
   options = exec.Start {
     output: :pipe,
-    error: :inherit,
+    error: :file("server.log", :append),
     overrides: exec.any_environment(),
     settings: [
       exec.EnvVar { name: "SMTP", value: "log" },
@@ -29,14 +38,96 @@ fn start() -> exec.Child {
   server
 }
 
+fn log_in(url: Url, name: Str) -> web.Client {
+  api = web.Client { site: web.site(url) }
+  token = api.post_json<Joined>("/login", json.encode(Login { name, password })).token
+  web.Client { ..api, auth: web.bearer_from_secret(token, url) }
+}
+
+// With SMTP=log, the invitation is in the log, and its code is two lines below its first.
+fn invitation_code() -> Text {
+  for _ in 0..300 {
+    log = io.read_text("server.log")
+    if log.cut_text("Use this code").1?.lines().get(2)?.words().last() is some(code)
+        and code.size >= 32 {
+      return code
+    }
+
+    _ = tasks.sleep(100ms)
+  }
+
+  panic("no invitation was mailed")
+}
+
+fn seat_reviewer(url: Url, olga: web.Client) -> web.Client {
+  id = olga.post_json<Person>("/people", `{"name":"rae@example.com"}`).id
+  _ = olga.request("/boards/animal_care/reviewers/{id}", web.Request { method: "PUT" })
+  chosen = json.object().put("code", invitation_code()).put("password", password).finish()
+  _ = web.Client { site: web.site(url) }.post("/password", :json(chosen))
+  log_in(url, "rae@example.com")
+}
+
+fn pdf(size: Int) -> Text { "%PDF-1.7\n".pad_end(size) }
+
+fn upload(teacher: web.Client, id: Str, file: Str) -> u16? {
+  request = web.Request { method: "PUT", body: :bytes("application/pdf", file) }
+  teacher.send("/projects/{id}/protocol", request).status()
+}
+
+fn count_queue(reviewer: web.Client) -> Int {
+  var count = 0, from = ""
+  loop {
+    page = reviewer.get_json<Page>("/boards/animal_care/queue?limit=200&from={from}")
+    count += page.items.size
+    from = page.next else return count
+  }
+}
+
 fn main() {
   url = settings.url("URL") else panic("URL isn't set")
-  var api = web.Client { site: web.site(url) }
+  var server = start()
+  olga = log_in(url, "olga@example.com")
+  rae = seat_reviewer(url, olga)
+
+  name = "🐁".repeat(200)
+  new = json.object().put("title", name).put("student", name).put("hazards", ["animals"]).finish()
+  var id = ""
+  for _ in 0..most_projects {
+    id = olga.post_json<Project>("/projects", new).id
+    if upload(olga, id, pdf(100)) != 200 { panic("a small protocol was refused") }
+  }
+
+  if olga.send("/projects", web.Request { method: "POST", body: :json(new) }).status() != 409 {
+    panic("a project over the quota wasn't refused")
+  }
+
+  if count_queue(rae) != most_projects { panic("the queue isn't whole") }
+
+  largest = pdf(largest_protocol)
+  if upload(olga, id, largest) != 200 { panic("the largest protocol was refused") }
+  if upload(olga, id, pdf(largest_protocol + 1)) != 413 { panic("a larger one wasn't refused") }
+
+  sha256 =
+    olga.get_json<Project>("/projects/{id}").protocol?.sha256 else panic("it has no protocol")
+  approval = json.object()
+    .put("verdict", "approve")
+    .put("sha256", sha256)
+    .put("comment", "🐁".repeat(4_000))
+    .finish()
+  _ = rae.request("/projects/{id}/decisions/animal_care", web.Request {
+    method: "PUT",
+    body: :json(approval),
+  })
+
+  // The approval and its file are really on the disk.
+  _ = exec.stop(server, :kill, 0s)
   server = start()
-  login = Login { name: "olga@example.com", password: "a long password" }
-  token = api.post_json<Joined>("/login", json.encode(login)).token
-  api.auth = web.bearer_from_secret(copy token, url)
-  _ = api.post_json<Project>("/projects", `{"title":"Mazes","student":"Sam","hazards":[]}`)
+  cleared = olga.get_json<Page>("/projects?status=cleared").items
+  if cleared.size != 1 or cleared[0].id != id { panic("the approval is lost") }
+
+  download =
+    rae.request("/projects/{id}/protocol/{sha256}", web.Request { max_body: largest_protocol })
+  if download.body != largest.bytes { panic("the protocol is damaged") }
 
   // On Windows, :term is a kill.
   stopped = exec.stop(server, :term, 10s)
