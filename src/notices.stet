@@ -109,6 +109,16 @@ fn send(sender: smtp.Address, job: jobs.Job<Notice>) {
     none => for_teacher(project)
   }
 
+  text = """
+    {notice.title}
+    Project {notice.project_id}
+
+    {job.added_at}: {notice.event.sentence}
+
+    Where it stands now: {summary}
+    {details}
+    """
+
   address = smtp.Address.parse_international(recipient.name)
     else fail jobs.give_up(error.other("the recipient's address can't be mailed"))
 
@@ -117,7 +127,7 @@ fn send(sender: smtp.Address, job: jobs.Job<Notice>) {
     sender: smtp.Mailbox { name: "Science fair safety review", address: sender },
     to: [smtp.Mailbox { name: "", address }],
     subject: "[{summary}] {notice.title}",
-    text: "{notice.title}\nProject {notice.project_id}\n\n{job.added_at}: {notice.event.sentence}\n\nWhere it stands now: {summary}\n{details}",
+    text,
   }))
 }
 

@@ -1,3 +1,4 @@
+import json
 import server/scenarios { Reply, checkpoint, last_as_reply, power_loss, set_peer, start, wait }
 import ./helpers {
   address_of, decide, id_of, join, new_project, organizer, reviewer, set_flags, upload, with_server,
@@ -110,5 +111,20 @@ test "mail outlasts an outage and a power cut, isn't stale, and skips those who'
       set_peer("smtp", :ok)
       wait(15m)
     }) == ["ann [in review]", "ann [in review]", needs_rae, needs_rae]
+  })
+}
+
+test "no title or comment stops a notice, or adds a recipient to it" {
+  odd = each("a\r\nBcc: eve@example.com\r\n.\r\n", "a\u{0}\u{7f}\r", "🐁".repeat(200))
+  with_server(() => {
+    (ann, rae) = (join("ann"), reviewer("rae", "animal_care"))
+    since = checkpoint()
+    body = json.object().put("title", odd).put("student", odd).put("hazards", ["animals"])
+    path = "/projects/{ann.post("/projects", body.finish()).text_at("id")}"
+    _ = upload(ann, path, "one")
+    _ = decide(rae, path, "animal_care", "send_back", "one", odd.repeat(20))
+    wait(5s)
+    expect since.outgoing_calls("MAIL ann@example.com").size == 3
+    expect since.outgoing_calls("MAIL").size == 6
   })
 }
