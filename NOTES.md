@@ -23,3 +23,27 @@
    its file.
 6. Nobody sees a project but its teacher, the organizer and the reviewers of the boards it needs.
 7. When the approvals that a project needs change, its teacher and the reviewers concerned are told.
+
+## Other rules
+- A project with no protocol isn't cleared, even if it has no flags.
+- Uploading the very same file again isn't a revision. It revokes nothing and mails nobody.
+- Only the current file is kept, and only each board's latest decision. A revoked decision is still
+  shown, marked `is_revoked`, until the board decides again.
+- A file counts as a PDF if it begins as one does. Anything else gets 415.
+- One reviewer decides for the whole board, and nobody reviews their own project.
+- Any of a board's reviewers can replace its approval with a send-back. A send-back stands until
+  its author replaces it or the file is revised, and the board's other reviewers get 409.
+- A project that one board has sent back stays in the other boards' queues.
+- A board's decision is kept while the board isn't required, and counts again if the flag returns,
+  unless the file has been revised meanwhile.
+- A decision still counts after its reviewer is unseated or disabled.
+- The needed approvals change when a board starts or stops being required, when a required board's
+  verdict changes, and when it gets a new file. The teacher then gets one mail, and so does each
+  reviewer on each such board, unless they've since been unseated or disabled.
+- A notice says where the project stands as it's sent. It may arrive twice, and is given up if it
+  can't be sent for three days.
+- Withdrawing a project deletes it, with its file and its decisions.
+- A project's title, student and teacher can't be changed.
+- A project that someone may not see gets 404.
+- The limits are 25 MiB for a protocol, 200 characters for a title or a student's name, 4,000 for a
+  comment, and 1,000 projects and 10 GiB of files for each teacher.
