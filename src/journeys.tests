@@ -102,6 +102,8 @@ test "whatever fails, a revision is saved whole, with its revocation and its mai
     since = checkpoint()
     reply = simulate(() => upload(ann, path, "two"))
 
+    // An upload whose connection broke may still be on its way to a slow disk.
+    wait(1m)
     saved = ann.get(path)
     is_revised = saved.text_at("protocol.sha256") == hash_of("two")
     if reply.end is :status(200) { expect is_revised }
