@@ -1,5 +1,5 @@
 import tasks
-import server/scenarios { TestClient, wait }
+import server/scenarios { OpenStream, Reply, TestClient, wait }
 import ./helpers {
   decide, hash_of, id_of, join, new_project, organizer, reviewer, set_flags, upload, with_server,
 }
@@ -156,5 +156,57 @@ test "a reviewer hears at once of each change to their queue, and of no other" {
     _ = organizer().delete("/boards/animal_care/reviewers/{id_of(rae)}")
     _ = upload(ann, path, "three")
     expect live.next(2s).is_closed()
+  })
+}
+
+// Takes the step, and returns the boards whose streams it wakes.
+fn woken_by(streams: [OpenStream], step: fn() -> Reply) -> List<Board> {
+  expect step().status() < 300
+  Board.all.filter(board => not streams[Int(board)].read_for(200ms).is_empty())
+}
+
+test "a send-back or a flag wakes just the queues that it changes" {
+  with_server(() => {
+    ann = join("ann")
+    reviewers = Board.all.map(board => reviewer(board.name, board.name))
+    rae = reviewers[Int(Board.animal_care)]
+    path = new_project(ann, ["animals"])
+    _ = upload(ann, path, "one")
+    live = Board.all.map(board => reviewers[Int(board)].stream("/boards/{board.name}/events"))
+    for stream in live { expect stream.read_for(200ms).size == 1 }
+
+    // The project leaves the queue, and nothing more happens there until it's revised.
+    expect woken_by(live, () => decide(rae, path, "animal_care", "send_back", "one"))
+      == [:animal_care]
+    expect woken_by(live, () => set_flags(ann, path, [])).is_empty()
+    expect woken_by(live, () => set_flags(ann, path, ["animals"])).is_empty()
+    expect woken_by(live, () => upload(ann, path, "two")) == [:animal_care]
+
+    // A queue shows each project's flags and decisions, so the boards that still wait hear too.
+    expect woken_by(live, () => set_flags(ann, path, ["animals", "people"]))
+      == [:human_subjects, :animal_care]
+    expect woken_by(live, () => decide(rae, path, "animal_care", "send_back", "two"))
+      == [:human_subjects, :animal_care]
+
+    expect woken_by(live, () => set_flags(ann, path, ["animals"])) == [:human_subjects]
+    expect woken_by(live, () => set_flags(ann, path, ["microbes"])) == [:scientific_review]
+    expect woken_by(live, () => set_flags(ann, path, ["microbes", "microbes"])).is_empty()
+    expect woken_by(live, () => set_flags(ann, path, [])) == [:scientific_review]
+  })
+}
+
+test "a reviewer who's disabled or logs out stops hearing of the queue" {
+  is_disabled = each(true, false)
+  with_server(() => {
+    rae = reviewer("rae", "animal_care")
+    live = rae.stream("/boards/animal_care/events")
+    expect live.read_for(200ms).size == 1
+    if is_disabled {
+      expect organizer().patch("/people/{id_of(rae)}", `{"disabled":true}`).status() == 200
+    } else {
+      expect rae.post("/logout", "").status() == 204
+    }
+
+    expect live.next(35s).is_closed()
   })
 }
