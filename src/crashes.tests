@@ -1,0 +1,34 @@
+// A revision through the real routes, with crashes and a failing disk.
+import server/scenarios { checkpoint, wait }
+import ./helpers { decide, hash_of, join, new_project, pdf, reviewer, upload, with_server }
+
+with scenarios
+
+test "whatever fails, a revision is saved whole, with its revocation and its mail, or not at all" {
+  set_time_limit(120s)
+  with_server(() => {
+    (ann, rae) = (join("ann"), reviewer("rae", "animal_care"))
+    path = new_project(ann, ["animals"])
+    _ = upload(ann, path, "one")
+    _ = decide(rae, path, "animal_care", "approve", "one")
+    wait(5s)
+    since = checkpoint()
+    reply = simulate(() => upload(ann, path, "two"))
+
+    // An upload whose connection broke may still be on its way to a slow disk.
+    wait(1m)
+    saved = ann.get(path)
+    is_revised = saved.text_at("protocol.sha256") == hash_of("two")
+    if reply.end is :status(200) { expect is_revised }
+    expect saved.text_at("status") == if is_revised { "in_review" } else { "cleared" }
+    expect ann.get(saved.text_at("protocol.url")).body
+      == pdf(if is_revised { "two" } else { "one" })
+    expect rae.get("/boards/animal_care/queue").int_at("items.size")
+      == if is_revised { 1 } else { 0 }
+
+    wait(30m, jumps: 10)
+    for name in ["ann", "rae"] {
+      expect since.outgoing_calls("MAIL {name}@example.com").is_empty() == not is_revised
+    }
+  })
+}

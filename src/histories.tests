@@ -1,0 +1,258 @@
+// Generated histories of a whole fair, through the real routes. After each step, what everyone is
+// shown, mailed and told live is compared with src/model.tests.
+import json { Json }
+import server/scenarios { OpenStream, TestClient, checkpoint, kill, start, wait }
+import ./helpers {
+  address_of, decide, hash_of, id_of, join, organizer, register, set_flags, upload, with_server,
+}
+import ./model { Edit, Entry, Fair, Flag, Panel, Person, Plan, Vote }
+
+with scenarios
+
+// ## What the model says that a project looks like
+
+data ShownFile { sha256: Text }
+data ShownReview { board: Text, standing: Text }
+
+data Shown is Json {
+  id: Text,
+  hazards: List<Text>,
+  required_boards: List<Text>,
+  protocol: ShownFile?,
+  status: Text,
+  reviews: List<ShownReview>,
+}
+
+data ShownPage is Json { items: List<Shown>, next: Text? }
+
+fn shown(entry: Entry) -> Shown {
+  Shown {
+    id: entry.id,
+    hazards: Flag.all.filter(flag => entry.flags.has(flag)).map(flag => Text(flag.name)),
+    required_boards: entry.required().map(panel => Text(panel.name)),
+    protocol: entry.plan.map(plan => ShownFile { sha256: hash_of(plan.name) }),
+    status: entry.status(),
+    reviews: entry.required()
+      .map(panel => ShownReview { board: panel.name, standing: entry.standing(panel) }),
+  }
+}
+
+// Reads a list to its end, in pages so small that most lists need several.
+fn read_all(client: TestClient, path: Str, filter: Str = "") -> List<Shown> {
+  var items = List<Shown>(), from = ""
+  loop {
+    page = json.decode<ShownPage>(client.get("{path}?limit=2&from={from}&{filter}").body)
+    items.extend(page.items)
+    from = page.next else return items
+  }
+}
+
+// ## Taking a step on the server and in the model
+
+// A history has three projects at a time. A slot keeps its project's id after it's withdrawn.
+table Slot | teacher: Person {
+  first    | :ann
+  second   | :ann
+  third    | :bo
+}
+
+// Someone who's picked at random is nearly always refused, so most steps are taken by the project's
+// teacher or by one of the board's reviewers, and only the `try_` ones by anyone at all.
+type Action =
+  | toggle_flag(Flag)
+  | revise(Plan)
+  | approve(Panel, u8)
+  | send_back(Panel, u8)
+  | withdraw_or_register(Set<Flag>)
+  | toggle_seat(Panel, Person)
+  | try_edit(Person, Edit)
+  | try_decision(Person, Panel, Vote, Plan)
+  | restart
+
+// `clients` and `person_ids` are by Person, and `project_ids` by Slot. Each seat has a stream.
+data Run {
+  clients: List<TestClient>,
+  person_ids: List<Text>,
+  project_ids: List<Text> = ["none", "none", "none"],
+  streams: Map<(Panel, Person), OpenStream> = Map(),
+  fair: Fair = Fair {},
+}
+
+fn Run.client(self, person: Person) -> TestClient { @clients[Int(person)] }
+
+fn Run.register(edit self, slot: Slot, flags: Set<Flag>) {
+  id = register(@client(slot.teacher), flags.map(flag => flag.name)).text_at("id")
+  @project_ids[Int(slot)] = id
+  @fair.entries.push(Entry { id, teacher: slot.teacher, flags })
+}
+
+fn Run.edit_project(edit self, by: Person, id: Str, change: Edit) {
+  (client, path) = (@client(by), "/projects/{id}")
+  reply = match change {
+    :set_flags(flags) => set_flags(client, path, flags.map(flag => flag.name))
+    :upload(plan) => upload(client, path, plan.name)
+    :withdraw => client.delete(path)
+  }
+
+  expect reply.status() == @fair.edit_entry(by, id, change)
+}
+
+fn Run.decide(edit self, by: Person, id: Str, panel: Panel, vote: Vote, plan: Plan) {
+  reply = decide(@client(by), "/projects/{id}", panel.name, vote.name, plan.name)
+  expect reply.status() == @fair.decide(by, id, panel, vote, plan)
+}
+
+// Has the board's `nth` reviewer decide on the current file.
+fn Run.review(edit self, id: Str, panel: Panel, nth: u8, vote: Vote) {
+  reviewers = @fair.reviewers(panel)
+  if reviewers.is_empty() { return }
+  @decide(reviewers[nth % reviewers.size], id, panel, vote, @fair.find(id)?.plan else :one)
+}
+
+fn Run.listen(edit self, panel: Panel, person: Person) {
+  stream = @client(person).stream("/boards/{panel.name}/events")
+  expect stream.read_for(10ms).size == 1
+  @streams[(panel, person)] = stream
+}
+
+fn Run.toggle_seat(edit self, panel: Panel, person: Person) {
+  path = "/boards/{panel.name}/reviewers/{@person_ids[Int(person)]}"
+  if @streams.swap_remove((panel, person)) is some(stream) {
+    @fair.seats.swap_remove((panel, person))
+    expect @client(:olga).delete(path).status() == 204
+    expect stream.next(2s).is_closed()
+    expect @client(person).get("/boards/{panel.name}/queue").status() == 403
+  } else {
+    @fair.seats.add((panel, person))
+    expect @client(:olga).put(path, "").status() == 204
+    @listen(panel, person)
+  }
+}
+
+fn Run.restart(edit self) {
+  for _, stream in @streams { stream.close() }
+  kill()
+  start([])
+  for (panel, person) in @streams.keys() { @listen(panel, person) }
+}
+
+fn Run.act(edit self, slot: Slot, action: Action) {
+  id = @project_ids[Int(slot)]
+  match action {
+    :toggle_flag(flag) => {
+      var flags = @fair.find(id)?.flags else Set()
+      if not flags.swap_remove(flag) { flags.add(flag) }
+      @edit_project(slot.teacher, id, :set_flags(flags))
+    }
+    :revise(plan) => @edit_project(slot.teacher, id, :upload(plan))
+    :approve(panel, nth) => @review(id, panel, nth, :approve)
+    :send_back(panel, nth) => @review(id, panel, nth, :send_back)
+    :withdraw_or_register(flags) => if @fair.find(id) is none {
+      @register(slot, flags)
+    } else {
+      @edit_project(slot.teacher, id, :withdraw)
+    }
+    :toggle_seat(panel, person) => @toggle_seat(panel, person)
+    :try_edit(person, change) => @edit_project(person, id, change)
+    :try_decision(person, panel, vote, plan) => @decide(person, id, panel, vote, plan)
+    :restart => @restart()
+  }
+}
+
+// ## Comparing the two
+
+fn Run.check_lists(self) {
+  for person in Person.all {
+    visible = @fair.entries.filter(entry => @fair.can_see(person, entry))
+    expect read_all(@client(person), "/projects") == visible.map(shown)
+  }
+
+  for panel in Panel.all {
+    for person in @fair.reviewers(panel) {
+      expect read_all(@client(person), "/boards/{panel.name}/queue")
+        == @fair.queue(panel).map(shown)
+    }
+  }
+}
+
+// Looks the project up as each person, and lists those that have its status.
+fn Run.check_project(self, id: Str) {
+  found = @fair.find(id)
+  for person in Person.all {
+    reply = @client(person).get("/projects/{id}")
+    if found is some(entry) and @fair.can_see(person, entry) {
+      expect json.decode<Shown>(reply.body) == shown(entry)
+    } else {
+      expect reply.status() == 404
+    }
+  }
+
+  status = found?.status() else "cleared"
+  expect read_all(@client(:olga), "/projects", "status={status}")
+    == @fair.entries.filter(entry => entry.status() == status).map(shown)
+}
+
+fn Run.step(edit self, slot: Slot, action: Action) {
+  (since, earlier) = (checkpoint(), copy @fair)
+  @act(slot, action)
+  id = @project_ids[Int(slot)]
+  wait(1s)
+
+  mailed = @fair.mailed_since(earlier, id)
+  for person in Person.all {
+    expect since.outgoing_calls("MAIL {address_of(person.name)}").size
+      == mailed.count(recipient => recipient == person)
+  }
+
+  for (panel, _), stream in @streams {
+    expect stream.read_for(1ms).size
+      == if @fair.queue(panel) == earlier.queue(panel) { 0 } else { 1 }
+  }
+
+  @check_lists()
+  @check_project(id)
+}
+
+// Bo is both a teacher and a reviewer, and only Ann sits on no board.
+fn open_fair() -> Run {
+  clients = Person.all.map(person => if person is :olga { organizer() } else { join(person.name) })
+  var run = Run { clients, person_ids: clients.map(id_of) }
+  seats: List<(Panel, Person)> = [
+    (:human_subjects, :rae),
+    (:animal_care, :rae),
+    (:animal_care, :rob),
+    (:scientific_review, :rob),
+    (:scientific_review, :bo),
+  ]
+
+  for (panel, person) in seats { run.toggle_seat(panel, person) }
+  run
+}
+
+// With one project, the steps build on each other, so they reach its deeper states.
+test "after any steps on one project, the server agrees with the model" (
+  flags: Set<Flag>,
+  actions: List<Action>,
+) {
+  set_time_limit(120s)
+  with_server(() => {
+    var run = open_fair()
+    run.step(:first, :withdraw_or_register(flags))
+    run.step(:first, :revise(:one))
+    for action in actions { run.step(:first, action) }
+  })
+}
+
+test "after any steps on several projects, the server agrees with the model" (
+  steps: List<(Slot, Action)>,
+) {
+  set_time_limit(120s)
+  with_server(() => {
+    var run = open_fair()
+    run.step(:first, :withdraw_or_register(Set.of([:people, :animals, :microbes])))
+    run.step(:second, :withdraw_or_register(Set.of([:animals])))
+    run.step(:third, :withdraw_or_register(Set.of([:animals, :chemicals])))
+    for slot in [Slot.third, :first] { run.step(slot, :revise(:one)) }
+    for (slot, action) in steps { run.step(slot, action) }
+  })
+}

@@ -1,0 +1,113 @@
+// A plain model of the fair, for src/histories.tests. It's written from SPEC.md and NOTES.md, and
+// shares nothing with the server, so keep it that way.
+
+pub type Flag = people | animals | chemicals | microbes
+pub type Panel = human_subjects | animal_care | scientific_review
+pub type Plan = one | two
+pub type Vote = approve | send_back
+
+// Olga is the organizer. Any of them may be given a seat.
+pub type Person = olga | ann | bo | rae | rob
+
+// `number` tells a ruling from a repeat of it.
+pub data Ruling { by: Person, vote: Vote, number: Int }
+
+// `uploaded` is the number of the change that made `plan` current.
+pub data Entry {
+  id: Text,
+  teacher: Person,
+  flags: Set<Flag>,
+  plan: Plan? = none,
+  uploaded: Int = 0,
+  rulings: Map<Panel, Ruling> = Map(),
+}
+
+pub fn Entry.required(self) -> List<Panel> {
+  var panels = List<Panel>()
+  if @flags.has(:people) { panels.push(:human_subjects) }
+  if @flags.has(:animals) { panels.push(:animal_care) }
+  if @flags.has(:chemicals) or @flags.has(:microbes) { panels.push(:scientific_review) }
+  panels
+}
+
+pub fn Entry.standing(self, panel: Panel) -> Text {
+  if not @required().has(panel) { return "not_required" }
+  if @plan is none { return "awaiting_protocol" }
+  ruling = @rulings.get(panel) else return "pending"
+  if ruling.vote is :approve { "approved" } else { "sent_back" }
+}
+
+pub fn Entry.status(self) -> Text {
+  standings = @required().map(panel => @standing(panel))
+  if @plan is none { return "awaiting_protocol" }
+  if standings.all(standing => standing == "approved") { return "cleared" }
+  if standings.has("sent_back") { "sent_back" } else { "in_review" }
+}
+
+// `entries` are in the order that they were registered.
+pub data Fair { entries: List<Entry> = [], seats: Set<(Panel, Person)> = Set(), changes: Int = 0 }
+
+pub fn Fair.find(self, id: Str) -> Entry? { @entries.first_where(entry => entry.id == id) }
+
+pub fn Fair.reviewers(self, panel: Panel) -> List<Person> {
+  Person.all.filter(person => @seats.has((panel, person)))
+}
+
+pub fn Fair.can_see(self, person: Person, entry: Entry) -> Bool {
+  person is :olga
+    or person == entry.teacher
+    or entry.required().any(panel => @seats.has((panel, person)))
+}
+
+pub fn Fair.queue(self, panel: Panel) -> List<Entry> {
+  @entries.filter(entry => entry.standing(panel) == "pending").sorted_by(entry => entry.uploaded)
+}
+
+// ## Changes
+// Each returns the HTTP status that the server has to give.
+
+pub type Edit = set_flags(Set<Flag>) | upload(Plan) | withdraw
+
+pub fn Fair.edit_entry(edit self, by: Person, id: Str, change: Edit) -> Int {
+  at = @entries.find_where(entry => entry.id == id and @can_see(by, entry)) else return 404
+  if by != @entries[at].teacher { return 403 }
+  @changes += 1
+  match change {
+    :set_flags(flags) => @entries[at].flags = flags
+    :upload(plan) => if @entries[at].plan != plan {
+      @entries[at] = Entry { ..@entries[at], plan, uploaded: @changes, rulings: Map() }
+    }
+    :withdraw => {
+      @entries.remove(at)
+      return 204
+    }
+  }
+
+  200
+}
+
+pub fn Fair.decide(edit self, by: Person, id: Str, panel: Panel, vote: Vote, plan: Plan) -> Int {
+  at = @entries.find_where(entry => entry.id == id and @can_see(by, entry)) else return 404
+  entry = @entries[at]
+  if not @seats.has((panel, by)) or by == entry.teacher { return 403 }
+  if not entry.required().has(panel) or entry.plan != plan { return 409 }
+  if entry.standing(panel) == "sent_back" and entry.rulings.get(panel)?.by != by { return 409 }
+  @changes += 1
+  @entries[at].rulings[panel] = Ruling { by, vote, number: @changes }
+  200
+}
+
+// Who is mailed as one project goes from how it was in `earlier` to how it is here, once for each
+// mail.
+pub fn Fair.mailed_since(self, earlier: Fair, id: Str) -> List<Person> {
+  either = @find(id) else earlier.find(id) else return []
+  absent = Entry { id, teacher: either.teacher, flags: Set() }
+  (was, now) = (earlier.find(id) else absent, @find(id) else absent)
+  panels = Panel.all.filter(panel => {
+    was.standing(panel) != now.standing(panel)
+      or (was.plan != now.plan and now.required().has(panel))
+  })
+
+  if panels.is_empty() { return [] }
+  panels.flat_map(panel => @reviewers(panel)) + [either.teacher]
+}
