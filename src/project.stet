@@ -40,6 +40,7 @@ pub Project is store.Row
 pub Project is Equal
 
 pub fn Project.new(teacher_id: Str, title: Name, student: Name, flags: Set<Hazard>) -> Project {
+  claim result.teacher_id == teacher_id and result.flags == flags
   claim result.protocol is none and result.decisions.is_empty()
 
   Project { teacher_id, title, student, flags }
@@ -55,13 +56,24 @@ pub Standing is Json
 pub type Status = awaiting_protocol | in_review | sent_back | cleared
 pub Status is Json
 
-// What the claims mean by "this board has approved the current file".
-pub spec fn Project.has_approval(self, board: Board) -> Bool {
+// What the claims mean by "this board has given this verdict on the current file".
+spec fn Project.has_verdict(self, board: Board, verdict: Verdict) -> Bool {
   @protocol is some(current)
     and @decisions.get(board) is some(decision)
-    and decision.verdict is :approve
+    and decision.verdict == verdict
     and decision.sha256 == current.file.sha256
     and not decision.is_revoked
+}
+
+pub spec fn Project.has_approval(self, board: Board) -> Bool { @has_verdict(board, :approve) }
+pub spec fn Project.has_send_back(self, board: Board) -> Bool { @has_verdict(board, :send_back) }
+
+// And by "this board has a file to judge".
+pub spec fn Project.waits_for(self, board: Board) -> Bool {
+  hazards.requires(@flags, board)
+    and @protocol is not none
+    and not @has_approval(board)
+    and not @has_send_back(board)
 }
 
 pub fn Project.requires(self, board: Board) -> Bool { hazards.requires(@flags, board) }
@@ -71,12 +83,18 @@ pub fn Project.is_current(self, sha256: Str) -> Bool {
 }
 
 pub fn Project.decision_in_force(self, board: Board) -> Decision? {
+  claim result
+    == if @has_approval(board) or @has_send_back(board) { @decisions.get(board) } else { none }
+
   decision = try @decisions.get(board)
   if not decision.is_revoked and @is_current(decision.sha256) { decision } else { none }
 }
 
 pub fn Project.standing(self, board: Board) -> Standing {
   claim (result is :approved) == (hazards.requires(@flags, board) and @has_approval(board))
+  claim (result is :sent_back) == (hazards.requires(@flags, board) and @has_send_back(board))
+  claim (result is :pending) == @waits_for(board)
+  claim (result is :not_required) == not hazards.requires(@flags, board)
 
   if not @requires(board) { return :not_required }
   if @protocol is none { return :awaiting_protocol }
@@ -99,6 +117,10 @@ pub fn Project.status(self) -> Status {
       if @flags.has(hazard) { @has_approval(hazard.board) }
     }
   }
+
+  claim (result is :awaiting_protocol) == (@protocol is none)
+  claim (result is :sent_back)
+    == any board: Board { hazards.requires(@flags, board) and @has_send_back(board) }
 
   if @protocol is none { return :awaiting_protocol }
   if Board.all.any(board => @standing(board) is :sent_back) { return :sent_back }
@@ -177,6 +199,18 @@ pub fn Project.decide(edit self, board: Board, decision: Decision) {
       and (old self).is_current(decision.sha256)
       and decision.reviewer_id != @teacher_id {
     succeeds
+  }
+
+  // So can one that has decided before, except that a send-back stands against everyone but its
+  // author.
+  claim if (old self).has_send_back(board)
+      and (old @decisions).get(board)?.reviewer_id != decision.reviewer_id {
+    fails
+  } else {
+    succeeds
+      == (hazards.requires(@flags, board)
+        and @protocol?.file.sha256 == decision.sha256
+        and decision.reviewer_id != @teacher_id)
   }
 
   if @refusal(board, decision) is some(reason) { fail reason }

@@ -63,6 +63,15 @@ pub State is saved_state.Stored {
     kept_by_board = tx.keeps_rule("only a board's reviewers decide for it", by_board)
     proved require kept_by_board
 
+    stands = projects.all_changes(before.projects, (_, was, now) => {
+      earlier = was else return true
+      later = now else return true
+      Board.all.all(board => keeps_send_back(tx.user_id, board, earlier, later))
+    })
+
+    kept_stands = tx.keeps_rule("a send-back stands against the board's other reviewers", stands)
+    proved require kept_stands
+
     by_organizer = seats.all_changes(before.seats, (_, _, _) => tx.role >= organizer_role)
     tx.guard_rule("only the organizer says who sits on a board", by_organizer)
 
@@ -98,6 +107,15 @@ fn State.is_by_board(self, user_id: Str, board: Board, was: Project?, now: Proje
   is_by_reviewer =
     later.reviewer_id == user_id and @sits_on(board, user_id) and user_id != now.teacher_id
   earlier == some(later) or is_by_reviewer
+}
+
+// A send-back is lifted only by its author, or by a different file.
+fn keeps_send_back(user_id: Str, board: Board, was: Project, now: Project) -> Bool {
+  earlier = was.decision_in_force(board) else return true
+  earlier.verdict is not :send_back
+    or earlier.reviewer_id == user_id
+    or not now.is_current(earlier.sha256)
+    or now.decision_in_force(board) == some(earlier)
 }
 
 // ## Projects

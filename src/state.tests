@@ -1,7 +1,7 @@
 // These tests break each rule in `State.rules` on purpose. The routes never do, so nothing else
 // would notice if a rule were weakened or removed.
 import server/attachments { fake_file }
-import ./project { Decision }
+import ./project { Decision, Verdict }
 
 fn project_of(teacher_id: Str) -> Project {
   var project = Project(teacher_id, "Mazes", "Sam", Set.of([:animals, :people]))
@@ -9,11 +9,11 @@ fn project_of(teacher_id: Str) -> Project {
   project
 }
 
-fn approved(board: Board, reviewer_id: Str) -> Project {
+fn decided(board: Board, reviewer_id: Str, verdict: Verdict) -> Project {
   var project = project_of("ann")
   sha256 = fake_file("plan").sha256
   project.decide(board, Decision {
-    verdict: :approve,
+    verdict,
     sha256,
     reviewer_id,
     comment: "",
@@ -23,13 +23,16 @@ fn approved(board: Board, reviewer_id: Str) -> Project {
   project
 }
 
-// Returns whether the rules let `user_id` make this edit. Beforehand, Ann has the projects "p"
-// and "approved", and Rae sits on the animal-care board.
+fn approved(board: Board, reviewer_id: Str) -> Project { decided(board, reviewer_id, :approve) }
+
+// Returns whether the rules let `user_id` make this edit. Beforehand, Ann has the projects "p",
+// "approved" and "sent back", and Rae and Rob sit on the animal-care board.
 fn is_allowed(user_id: Str, make_edit: fn(edit State), role: Int = 0) -> Bool {
   var before = State {}
   before.projects.put("p", project_of("ann"))
   before.projects.put("approved", approved(:animal_care, "rae"))
-  before.seat(:animal_care, "rae")
+  before.projects.put("sent back", decided(:animal_care, "rae", :send_back))
+  for reviewer_id in ["rae", "rob"] { before.seat(:animal_care, reviewer_id) }
   var after = copy before, tx = saved_state.fake_tx(user_id, Moment.epoch(), role)
   make_edit(edit after)
   saved_state.run_rules(before, after, edit tx)
@@ -51,7 +54,7 @@ test "only its teacher adds, changes or removes a project" {
 test "a teacher has at most 1,000 projects" {
   count = each(1_000, 1_001)
   is_saved = is_allowed("ann", state => {
-    for i in 2..count { state.projects.put("{i}", project_of("ann")) }
+    for i in 3..count { state.projects.put("{i}", project_of("ann")) }
   })
 
   expect is_saved == (count == 1_000)
@@ -77,4 +80,15 @@ test "a teacher ends a decision only by replacing its file" {
   revised.upload(fake_file("revised plan"), Moment.epoch())
   expect is_allowed("ann", state => state.projects.put("approved", revised))
   expect not is_allowed("ann", state => state.projects.put("approved", project_of("ann")))
+}
+
+test "only its author or a revision lifts a send-back, and any reviewer replaces an approval" {
+  (user, verdict) = (each("rae", "rob"), each(Verdict.all))
+  replaced = decided(:animal_care, user, verdict)
+  expect is_allowed(user, state => state.projects.put("sent back", replaced)) == (user == "rae")
+  expect is_allowed(user, state => state.projects.put("approved", replaced))
+
+  var revised = decided(:animal_care, "rae", :send_back)
+  revised.upload(fake_file("revised plan"), Moment.epoch())
+  expect is_allowed("ann", state => state.projects.put("sent back", revised))
 }
