@@ -43,7 +43,17 @@ fn of_protocol(project_id: Str, protocol: Protocol) -> ProtocolView {
   }
 }
 
+spec fn ReviewView.is_true_of(self, project: Project) -> Bool {
+  stored = project.decisions.get(@board)
+  @standing == project.standing(@board)
+    and @last_decision?.verdict == stored?.verdict
+    and @last_decision?.sha256 == stored?.sha256
+    and @last_decision?.is_revoked == stored?.is_revoked
+}
+
 fn of_review(project: Project, board: Board) -> ReviewView {
+  claim result.board == board and result.is_true_of(project)
+
   last_decision = project.decisions.get(board).map(decision => DecisionView {
     verdict: decision.verdict,
     sha256: decision.sha256,
@@ -57,7 +67,25 @@ fn of_review(project: Project, board: Board) -> ReviewView {
 }
 
 pub fn of_project(id: Str, project: Project) -> ProjectView {
-  claim result.status == project.status()
+  claim result.id == id and result.status == project.status()
+  claim every hazard: Hazard { result.hazards.has(hazard) == project.flags.has(hazard) }
+  claim every board: Board {
+    result.required_boards.has(board) == hazards.requires(project.flags, board)
+  }
+
+  claim result.protocol?.sha256 == project.protocol?.file.sha256
+  claim result.reviews.map(review => review.board) == result.required_boards
+  claim every review in result.reviews { review.is_true_of(project) }
+
+  // Nobody is shown "cleared" beside a board that hasn't approved the very file that they're shown.
+  claim if result.status is :cleared {
+    every review in result.reviews {
+      review.standing is :approved
+        and review.last_decision is some(decision)
+        and decision.verdict is :approve
+        and result.protocol?.sha256 == decision.sha256
+    }
+  }
 
   required_boards = Board.all.filter(board => project.requires(board))
   ProjectView {
@@ -82,5 +110,8 @@ pub data Page<T> { items: List<T>, next: Text? }
 pub Page<T: Json> is Json { writes_null = true }
 
 pub fn of_page(page: store.Page<(Text, Project)>) -> Page<ProjectView> {
+  claim result.next == page.next and result.items.size == page.items.size
+  claim every i, (id, project) in page.items { identical(result.items[i], of_project(id, project)) }
+
   Page { items: page.items.map(((id, project)) => of_project(id, project)), next: page.next }
 }
