@@ -9,6 +9,10 @@ spec fn State.is_involved(self, person_id: Str, role: Int, project: Project) -> 
   }
 }
 
+spec fn State.shows(self, person_id: Str, role: Int, id: Str) -> Bool {
+  @projects.row(id) is some(project) and @is_involved(person_id, role, project)
+}
+
 fn State.may_see(self, person_id: Str, role: Int, project: Project) -> Bool {
   claim result == @is_involved(person_id, role, project)
 
@@ -18,7 +22,11 @@ fn State.may_see(self, person_id: Str, role: Int, project: Project) -> Bool {
 }
 
 pub fn State.project_seen_by(self, person_id: Str, role: Int, id: Str) -> Project? {
-  claim if result is some(seen) { @is_involved(person_id, role, seen) }
+  claim if @shows(person_id, role, id) {
+    identical(result, @projects.row(id))
+  } else {
+    result is none
+  }
 
   project = try @projects.get(id)
   if @may_see(person_id, role, project) { project } else { none }
@@ -26,11 +34,18 @@ pub fn State.project_seen_by(self, person_id: Str, role: Int, id: Str) -> Projec
 
 // A project that the caller may not see gets 404, as if it didn't exist.
 pub fn State.project_for(self, caller: SignedIn<Text>, id: Str) -> Project {
+  claim succeeds == @shows(caller.id, caller.role, id)
+  claim if succeeds { identical(@projects.row(id), some(result)) }
+
   error.found(@project_seen_by(caller.id, caller.role, id))
 }
 
 // Returns a project for its teacher to change.
 pub fn State.own_project(self, caller: SignedIn<Text>, tx: Tx, id: Str) -> Project {
+  claim succeeds
+    == (@shows(caller.id, caller.role, id) and @projects.row(id)?.teacher_id == tx.user_id)
+  claim if succeeds { identical(@projects.row(id), some(result)) }
+
   project = @project_for(caller, id)
   if project.teacher_id != tx.user_id { fail error.forbidden(code: "not_its_teacher") }
   project
@@ -45,16 +60,47 @@ pub fn State.projects_for(
   from: Str,
   limit: Int,
 ) -> store.Page<(Text, Project)> {
-  claim every item in result.items { @is_involved(caller.id, caller.role, item.1) }
+  claim every (id, project) in result.items {
+    identical(@projects.row(id), some(project))
+      and @is_involved(caller.id, caller.role, project)
+      and (status is none or status == project.status())
+  }
 
   @projects.all().page(from, limit, (id, project) => {
+    // A proof doesn't know which rows are on which page, so this says that none is passed over.
+    claim (result is not none)
+      == (@is_involved(caller.id, caller.role, project)
+        and (status is none or status == project.status()))
+
     is_wanted = status is none or status == project.status()
     if is_wanted and @may_see(caller.id, caller.role, project) { some((id, project)) } else { none }
   })
 }
 
 pub fn State.check_seat(self, board: Board, person_id: Str) {
+  claim succeeds == (@seats.row((board.name, person_id)) is not none)
+
   if not @sits_on(board, person_id) { fail error.forbidden(code: "not_on_board") }
+}
+
+type Walk = store.Iter<Text, Project, store.InMemory, store.ByIndex<(Text, Moment)>>
+
+inline fn State.walk_queue(self, board: Board) -> Walk {
+  @projects.all_by(it => it.queue).under(board.name)
+}
+
+// A proof doesn't know which rows are on which page, so these claims are about the whole walk that
+// `queue_for` pages through. Only the prover needs this function.
+pub fn State.whole_queue(self, board: Board) -> List<Text> {
+  claim every id in result {
+    @projects.row(id) is some(project) and project.waits_for(board)
+  }
+
+  claim every id: Text {
+    if @projects.row(id) is some(project) and project.waits_for(board) { result.has(id) }
+  }
+
+  @walk_queue(board).keys()
 }
 
 // Returns a page of the projects that wait for this board, starting with the oldest upload.
@@ -65,12 +111,20 @@ pub fn State.queue_for(
   from: Str,
   limit: Int,
 ) -> store.Page<(Text, Project)> {
+  claim succeeds == (@seats.row((board.name, caller.id)) is not none)
   claim if succeeds {
-    every item in result.items { @is_involved(caller.id, caller.role, item.1) }
+    every (id, project) in result.items {
+      identical(@projects.row(id), some(project))
+        and project.waits_for(board)
+        and @is_involved(caller.id, caller.role, project)
+    }
   }
 
   @check_seat(board, caller.id)
-  @projects.all_by(it => it.queue).under(board.name).page(from, limit, (id, project) => {
-    if @may_see(caller.id, caller.role, project) { some((id, project)) } else { none }
+  @walk_queue(board).page(from, limit, (id, project) => {
+    claim (result is not none) == project.waits_for(board)
+
+    // Every row of the walk passes this, but a proof of a page doesn't know that.
+    if project.standing(board) is :pending { some((id, project)) } else { none }
   })
 }

@@ -20,11 +20,17 @@ pub data ProjectIndexes { teacher: store.Index<Text>, queue: store.Index<(Text, 
 pub ProjectIndexes is store.Indexes<Text, Project> {
   fn add_keys(edit self, _id: Text, project: Project) {
     @teacher.add(project.teacher_id)
-    protocol = project.protocol else return
-    for board in Board.all {
-      if project.standing(board) is :pending { @queue.add((board.name, protocol.uploaded_at)) }
-    }
+
+    // A proof can't follow a loop here. If a board is left out, the claim on `State.queue` fails.
+    @enqueue(:human_subjects, project)
+    @enqueue(:animal_care, project)
+    @enqueue(:scientific_review, project)
   }
+}
+
+fn ProjectIndexes.enqueue(edit self, board: Board, project: Project) {
+  protocol = project.protocol else return
+  if project.standing(board) is :pending { @queue.add((board.name, protocol.uploaded_at)) }
 }
 
 pub data Seat {}
