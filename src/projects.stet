@@ -35,7 +35,7 @@ fn create(caller: SignedIn<Text>, request: Request, new: NewProject) -> Response
   database.write(request, caller, (state, tx) => {
     id = tx.new_id()
     project = Project(tx.user_id, new.title, new.student, Set.of(new.hazards))
-    state.add_project(edit tx, id, project)
+    state.add_project(id, project)
     Created(views.of_project(id, project)).respond()
   })
 }
@@ -46,7 +46,7 @@ fn set_hazards(caller: SignedIn<Text>, request: Request, id: Str, new: NewHazard
   database.write(request, caller, (state, tx) => {
     var project = state.own_project(caller, tx, id)
     project.set_flags(Set.of(new.hazards))
-    state.save_project(edit tx, id, project)
+    state.save_project(id, project)
     http.json_of(200, views.of_project(id, project))
   })
 }
@@ -54,7 +54,7 @@ fn set_hazards(caller: SignedIn<Text>, request: Request, id: Str, new: NewHazard
 fn withdraw(caller: SignedIn<Text>, request: Request, id: Str) -> Response {
   database.write(request, caller, (state, tx) => {
     _ = state.own_project(caller, tx, id)
-    state.remove_project(edit tx, id)
+    state.remove_project(id)
     http.empty(204)
   })
 }

@@ -29,7 +29,7 @@ fn upload(caller: SignedIn<Text>, edit out: http.Stream, id: Str, request: Reque
     (state, tx, file, _) => {
       var project = state.own_project(caller, tx, id)
       project.upload(file, tx.now)
-      state.save_project(edit tx, id, project)
+      state.save_project(id, project)
       http.json_of(200, views.of_project(id, project))
     },
   )

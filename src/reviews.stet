@@ -56,7 +56,7 @@ fn record_decision(
     }
 
     project.decide(board, decision) catch refusal { fail error_for(refusal) }
-    state.save_project(edit tx, id, project)
+    state.save_project(id, project)
     http.json_of(200, views.of_project(id, project))
   })
 }

@@ -33,10 +33,12 @@ fn ProjectIndexes.enqueue(edit self, board: Board, project: Project) {
   if project.standing(board) is :pending { @queue.add((board.name, protocol.uploaded_at)) }
 }
 
+type Projects = store.Table<Text, Project, store.InMemory, ProjectIndexes>
+
 pub data Seat {}
 
 pub type State {
-  projects: store.Table<Text, Project, store.InMemory, ProjectIndexes> = store.Table(),
+  projects: Projects = store.Table(),
   // by the board's name and the reviewer's id
   seats: store.Table<(Text, Text), Seat> = store.Table(),
   queue_versions: store.Table<Text, Int> = store.Table(),  // by the board's name
@@ -50,6 +52,16 @@ pub State is saved_state.Stored {
   keeps_members = true
   keeps_jobs = true
   keeps_files = true
+
+  // The store calls this for every change, so no route or job can forget to.
+  fn add_to_change(before: State, edit after: State, edit tx: Tx) {
+    _ = after.projects.all_changes(before.projects, (id, was, now) => {
+      notices.queue(after, edit tx, id, was, now)
+      true
+    })
+
+    after.wake_queues(before)
+  }
 
   fn rules(before: State, after: State, edit tx: Tx) {
     // A new table won't compile until it's listed here.
@@ -77,6 +89,14 @@ pub State is saved_state.Stored {
 
     kept_stands = tx.keeps_rule("a send-back stands against the board's other reviewers", stands)
     proved require kept_stands
+
+    wakes = projects.all_changes(before.projects, (_, was, now) => Board.all.all(board => {
+      is_queued = was?.standing(board) == :pending or now?.standing(board) == :pending
+      not is_queued or after.queue_version(board) > before.queue_version(board)
+    }))
+
+    kept_wakes = tx.keeps_rule("a change to a board's queue wakes its reviewers", wakes)
+    proved require kept_wakes
 
     by_organizer = seats.all_changes(before.seats, (_, _, _) => tx.role >= organizer_role)
     tx.guard_rule("only the organizer says who sits on a board", by_organizer)
@@ -126,32 +146,38 @@ fn keeps_send_back(user_id: Str, board: Board, was: Project, now: Project) -> Bo
 
 // ## Projects
 
-pub fn State.add_project(edit self, edit tx: Tx, id: Str, project: Project) {
-  @projects.insert(id, project)
-  @announce(edit tx, id, none, project)
-}
+pub fn State.add_project(edit self, id: Str, project: Project) { @projects.insert(id, project) }
 
-pub fn State.save_project(edit self, edit tx: Tx, id: Str, project: Project) {
+pub fn State.save_project(edit self, id: Str, project: Project) {
   was = @projects.get(id) else panic("only a project that was found is saved")
-  if was == project { return }
-  @projects.put(id, project)
-  @announce(edit tx, id, was, project)
+
+  // To the store, the same flags in another order would be a change.
+  if was != project { @projects.put(id, project) }
 }
 
-pub fn State.remove_project(edit self, edit tx: Tx, id: Str) {
-  was = @projects.get(id) else panic("only a project that was found is removed")
-  @projects.remove(id)
-  @announce(edit tx, id, was, none)
-}
+pub fn State.remove_project(edit self, id: Str) { @projects.remove(id) }
 
-// Lets people know of a change to a project. Every edit of `projects` has to end with this.
-fn State.announce(edit self, edit tx: Tx, id: Str, was: Project?, now: Project?) {
-  notices.queue(self, edit tx, id, was, now)
+// Raises the version of each queue that a project has joined, left or changed in since `before`.
+fn State.wake_queues(edit self, before: State) {
+  claim identical(self, State { ..old self, queue_versions: @queue_versions })
+  claim every board: Board {
+    @queue_version(board)
+      == (old self).queue_version(board)
+        + if has_same_queue(board, before.projects, @projects) { 0 } else { 1 }
+  }
+
   for board in Board.all {
-    if was?.standing(board) == :pending or now?.standing(board) == :pending {
+    if not has_same_queue(board, before.projects, @projects) {
       @queue_versions.put(board.name, @queue_version(board) + 1)
     }
   }
+}
+
+fn has_same_queue(board: Board, before: Projects, after: Projects) -> Bool {
+  after.all_changes(
+    before,
+    (_, was, now) => was?.standing(board) != :pending and now?.standing(board) != :pending,
+  )
 }
 
 // ## Boards

@@ -92,3 +92,23 @@ test "only its author or a revision lifts a send-back, and any reviewer replaces
   revised.upload(fake_file("revised plan"), Moment.epoch())
   expect is_allowed("ann", state => state.projects.put("sent back", revised))
 }
+
+test "a change can't alter a queue and leave its version as it was" {
+  change = each("join", "leave", "alter")
+  var revised = project_of("ann")
+  revised.upload(fake_file("revised plan"), Moment.epoch())
+
+  // The store adds 1 before the rules run, so taking 1 away first cancels the wake-up.
+  is_canceled = each(true, false)
+  is_saved = is_allowed("ann", state => {
+    match change {
+      "join" => state.projects.put("q", revised)
+      "leave" => state.projects.remove("p")
+      else => state.projects.put("p", revised)
+    }
+
+    if is_canceled { state.queue_versions.put("animal_care", -1) }
+  })
+
+  expect is_saved == not is_canceled
+}
