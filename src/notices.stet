@@ -21,7 +21,15 @@ fn concerns(board: Board, was: Project?, now: Project?) -> Bool {
     result
   }
 
+  claim if is_sent_back(board, was) != is_sent_back(board, now) { result }
+
   claim if not is_required(board, was) and not is_required(board, now) { not result }
+  claim if is_required(board, was) == is_required(board, now)
+      and is_needed(board, was) == is_needed(board, now)
+      and is_sent_back(board, was) == is_sent_back(board, now)
+      and was?.protocol?.file.sha256 == now?.protocol?.file.sha256 {
+    not result
+  }
 
   earlier = was?.standing(board) else :not_required
   later = now?.standing(board) else :not_required
@@ -35,6 +43,10 @@ spec fn is_required(board: Board, project: Project?) -> Bool {
 
 spec fn is_needed(board: Board, project: Project?) -> Bool {
   project is some(found) and hazards.requires(found.flags, board) and not found.has_approval(board)
+}
+
+spec fn is_sent_back(board: Board, project: Project?) -> Bool {
+  project is some(found) and hazards.requires(found.flags, board) and found.has_send_back(board)
 }
 
 table Event     | sentence: Str {
@@ -65,27 +77,91 @@ Notices is jobs.Queue {
   Value = Notice
 }
 
-// Queues a notice for each reviewer whom the change concerns, and for the teacher.
-pub fn queue(state: State, edit tx: Tx, id: Str, was: Project?, now: Project?) {
-  boards = Board.all.filter(board => concerns(board, was, now))
-  if boards.is_empty() { return }
+// Whether a change has to be mailed to this person, as a reviewer on `board`, or if that's none, as
+// the project's teacher.
+spec fn is_owed(
+  state: State,
+  was: Project?,
+  now: Project?,
+  person_id: Text,
+  board: Board?,
+) -> Bool {
+  match board {
+    some(own) => concerns(own, was, now) and state.sits_on(own, person_id)
+    none => (now else was)?.teacher_id == person_id
+      and any other: Board { concerns(other, was, now) }
+  }
+}
 
-  project = now else was else panic("a change that concerns a board has a project")
-  notice = Notice {
-    recipient_id: project.teacher_id,
-    board: none,
-    project_id: id,
-    title: project.title,
-    event: event_between(was, now),
+// Returns each person who's owed a notice, with the board that it's about.
+fn recipients(state: State, was: Project?, now: Project?) -> List<(Text, Board?)> {
+  claim every (person_id, board) in result { is_owed(state, was, now, person_id, board) }
+  claim every person_id: Text {
+    if is_owed(state, was, now, person_id, none) { result.has((person_id, none)) }
   }
 
-  // The jobs are all the teacher's, so that one busy teacher doesn't delay the others' mail.
-  Notices {}.add(edit tx, project.teacher_id, notice)
-  for board in boards {
-    for recipient_id in state.reviewers_of(board) {
-      Notices {}.add(edit tx, project.teacher_id, Notice { ..notice, recipient_id, board })
+  claim every board: Board {
+    every person_id: Text {
+      if is_owed(state, was, now, person_id, board) { result.has((person_id, some(board))) }
     }
   }
+
+  if not Board.all.any(board => concerns(board, was, now)) { return [] }
+
+  project = now else was else panic("a change that concerns a board has a project")
+  var found: List<(Text, Board?)> = [(project.teacher_id, none)]
+  for board in Board.all { found.append(reviewers_told(state, was, now, board)) }
+  found
+}
+
+fn reviewers_told(
+  state: State,
+  was: Project?,
+  now: Project?,
+  board: Board,
+) -> List<(Text, Board?)> {
+  claim every (person_id, own) in result { is_owed(state, was, now, person_id, own) }
+  claim every person_id: Text {
+    if is_owed(state, was, now, person_id, board) { result.has((person_id, some(board))) }
+  }
+
+  if not concerns(board, was, now) { return [] }
+  state.reviewers_of(board).map(id => (id, some(board)))
+}
+
+// Queues a notice for each reviewer whom the change concerns, and for the teacher.
+pub fn queue(state: State, edit tx: Tx, id: Str, was: Project?, now: Project?) {
+  claim before add_job(_, _, notice) {
+    notice.project_id == id and is_owed(state, was, now, notice.recipient_id, notice.board)
+  }
+
+  claim every (person_id, board) in recipients(state, was, now) {
+    any add_job(_, _, notice) returned _ {
+      notice.recipient_id == person_id and notice.board == board
+    }
+  }
+
+  // A project's title is never mailed to someone who couldn't see it, either before or after.
+  claim before add_job(_, _, notice) {
+    notice.recipient_id == (now else was)?.teacher_id or any board: Board {
+      state.sits_on(board, notice.recipient_id)
+        and (is_required(board, was) or is_required(board, now))
+    }
+  }
+
+  project = now else was else panic("a project that changed was there before or after")
+  event = event_between(was, now)
+  for (recipient_id, board) in recipients(state, was, now) {
+    notice = Notice { recipient_id, board, project_id: id, title: project.title, event }
+    add_job(edit tx, project.teacher_id, notice)
+  }
+}
+
+// The jobs are all the teacher's, so that one busy teacher doesn't delay the others' mail.
+inline fn add_job(edit tx: Tx, teacher_id: Str, notice: Notice) {
+  claim jobs.Queue.add called
+
+  Notices {}.add(edit tx, teacher_id, notice)
 }
 
 // ## What they're told

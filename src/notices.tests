@@ -128,3 +128,17 @@ test "no title or comment stops a notice, or adds a recipient to it" {
     expect since.outgoing_calls("MAIL").size == 6
   })
 }
+
+test "a notice is tried for three days, and then given up" {
+  (outage, expected) = each((70h, 1), (74h, 0))
+  with_server(() => {
+    ann = join("ann")
+    set_peer("smtp", :down)
+    _ = new_project(ann, ["animals"])
+    wait(outage)
+    expect mails_after(() => {
+      set_peer("smtp", :ok)
+      wait(30m, jumps: 10)
+    }).size == expected
+  })
+}

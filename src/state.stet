@@ -190,6 +190,8 @@ pub fn State.sits_on(self, board: Board, person_id: Str) -> Bool {
 }
 
 pub fn State.reviewers_of(self, board: Board) -> List<Text> {
+  claim every person_id: Text { result.has(person_id) == @sits_on(board, person_id) }
+
   @seats.all().under(board.name).keys().map(((_, id)) => id)
 }
 

@@ -1,6 +1,7 @@
 // These tests break each rule in `State.rules` on purpose. The routes never do, so nothing else
 // would notice if a rule were weakened or removed.
 import server/attachments { fake_file }
+import server/jobs
 import ./project { Decision, Verdict }
 
 fn project_of(teacher_id: Str) -> Project {
@@ -111,4 +112,24 @@ test "a change can't alter a queue and leave its version as it was" {
   })
 
   expect is_saved == not is_canceled
+}
+
+// src/notices.stet keeps its queue private, so this reads it by its saved name.
+data SavedNotices {}
+SavedNotices is jobs.Queue { name = "notices" }
+
+// No route does this today, but one that's added later is covered without a call of its own.
+test "a change to several projects queues the notices of each" {
+  var before = State {}, tx = saved_state.fake_tx("ann", Moment.epoch())
+  for reviewer_id in ["rae", "rob"] { before.seat(:animal_care, reviewer_id) }
+  before.projects.put("mice", Project("ann", "Mice", "Sam", Set.of([:animals])))
+  var after = copy before
+  after.projects.remove("mice")
+  after.projects.put("fish", Project("ann", "Fish", "Sam", Set.of([:animals, :people])))
+  after.projects.put("kites", Project("ann", "Kites", "Sam", Set()))
+  saved_state.run_rules(before, after, edit tx)
+  expect tx.broken_rule is none
+
+  // for Ann, Rae and Rob, of the mice and the fish
+  expect SavedNotices {}.count_for(tx, "ann") == 6
 }
