@@ -1,6 +1,7 @@
+import json
 import server/scenarios { anonymous, becomes_true, count_files_containing }
 import ./helpers {
-  join, new_project, organizer, register, reviewer, set_flags, upload, with_server,
+  decide, join, new_project, organizer, register, reviewer, set_flags, upload, with_server,
 }
 
 with scenarios
@@ -26,6 +27,24 @@ test "a project needs a title, a student and a list of known flags" {
       `{"title":"Mazes","student":"Sam","hazards":["lasers"]}`,
     ] {
       expect ann.post("/projects", body).status() == 400
+    }
+  })
+}
+
+test "a title and a student's name have at most 200 characters, and a comment 4,000" {
+  with_server(() => {
+    (ann, rae) = (join("ann"), reviewer("rae", "animal_care"))
+    path = new_project(ann, ["animals"])
+    _ = upload(ann, path, "one")
+    for extra in [0, 1] {
+      long = "é".repeat(200 + extra)
+      for (title, student) in [(long, Text("Sam")), (Text("Mazes"), long)] {
+        body = json.object().put("title", title).put("student", student).put("hazards", ["people"])
+        expect ann.post("/projects", body.finish()).status() == if extra == 0 { 201 } else { 400 }
+      }
+
+      expect decide(rae, path, "animal_care", "approve", "one", "é".repeat(4_000 + extra)).status()
+        == if extra == 0 { 200 } else { 400 }
     }
   })
 }

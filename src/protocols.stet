@@ -38,6 +38,8 @@ fn upload(caller: SignedIn<Text>, edit out: http.Stream, id: Str, request: Reque
 // The address has the hash, so that the hash a reviewer decides on is that of the file they read,
 // however uploads fall between their requests.
 fn download(caller: SignedIn<Text>, edit out: http.Stream, id: Str, sha256: Str, request: Request) {
+  claim before attachments.send(_, _, file) { file.sha256 == sha256 }
+
   project = database.read(request, state => state.project_for(caller, id))
   file = error.found(project.protocol).file
   if file.sha256 != sha256 { fail error.not_found("that isn't the current protocol") }

@@ -61,6 +61,19 @@ test "a decision is refused unless it's by a required board's reviewer, on the c
   })
 }
 
+test "a decision still counts after its reviewer is unseated and disabled" {
+  (verdict, status) = each(("approve", "cleared"), ("send_back", "sent_back"))
+  with_server(() => {
+    (olga, ann, rae) = (organizer(), join("ann"), reviewer("rae", "animal_care"))
+    (path, rae_id) = (new_project(ann, ["animals"]), id_of(rae))
+    _ = upload(ann, path, "one")
+    _ = decide(rae, path, "animal_care", verdict, "one")
+    expect olga.delete("/boards/animal_care/reviewers/{rae_id}").status() == 204
+    expect olga.patch("/people/{rae_id}", `{"disabled":true}`).status() == 200
+    expect ann.get(path).text_at("status") == status
+  })
+}
+
 test "an approval that races a revision never clears the new file" {
   with_server(() => {
     (ann, rae) = (join("ann"), reviewer("rae", "animal_care"))

@@ -73,6 +73,15 @@ pub State is saved_state.Stored {
       tx.keeps_rule("only its teacher changes a project's flags or file", by_teacher)
     proved require kept_by_teacher
 
+    same_names = projects.all_changes(before.projects, (_, was, now) => {
+      earlier = was else return true
+      later = now else return true
+      later.title == earlier.title and later.student == earlier.student
+    })
+
+    kept_same_names = tx.keeps_rule("a project's title and student never change", same_names)
+    proved require kept_same_names
+
     by_board = projects.all_changes(before.projects, (_, was, now) => {
       project = now else return true
       Board.all.all(board => before.is_by_board(tx.user_id, board, was, project))

@@ -52,6 +52,13 @@ test "only its teacher adds, changes or removes a project" {
   expect not is_allowed(user, state => state.projects.put("p", project_of("bo")))
 }
 
+test "not even its teacher gives a project another title or student" {
+  (title, student) = (each("Mazes", "Rockets"), each("Sam", "Pat"))
+  renamed = Project("ann", title, student, Set())
+  expect is_allowed("ann", state => state.projects.put("p", renamed))
+    == (title == "Mazes" and student == "Sam")
+}
+
 test "a teacher has at most 1,000 projects" {
   count = each(1_000, 1_001)
   is_saved = is_allowed("ann", state => {
