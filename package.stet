@@ -7,3 +7,8 @@ limits src/main.stet
   // `including` lets an operator link a subfolder to another disk, which they name in MORE_DATA.
   may edit ($DATA or data) including $MORE_DATA
   may connect to $SMTP
+  // A change that skipped its proof would be outside what README.md calls proved.
+  nobody may use saved_state.Tx.skip_proof
+  // These don't ask who is calling, so they're not for routes.
+  only src/state, src/notices may use src/state.State.project_seen_by
+  only src/state may use src/state.State.whole_queue

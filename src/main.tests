@@ -60,3 +60,29 @@ test "other teachers and other boards can't tell that Ann has a project" {
     }
   })
 }
+
+// Here the outsiders have lists of their own to page through, and the secret is a whole review.
+test "a hidden project leaves no trace in other people's pages, filters and queues" {
+  set_time_limit(5m)
+  two_worlds.run(with_server, except: ["POST /login"], worlds => {
+    (ann, bo) = (join("ann"), join("bo"))
+    (hal, rae) = (reviewer("hal", "human_subjects"), reviewer("rae", "animal_care"))
+    for _ in 0..2 { _ = upload(bo, new_project(bo, ["people"]), "survey") }
+    _ = worlds.secretly(owner: ann, outsiders: [bo, hal], () => {
+      path = new_project(ann, ["animals", "microbes"])
+      _ = upload(ann, path, "plan")
+      decide(rae, path, "animal_care", "send_back", "plan", "No water?")
+    })
+
+    for outsider in [bo, hal] {
+      _ = outsider.delete("/boards/animal_care/reviewers/{id_of(rae)}")
+    }
+
+    worlds.also_get([
+      "/projects?limit=1",
+      "/projects?limit=2",
+      "/projects?status=sent_back",
+      "/boards/human_subjects/queue?limit=2",
+    ])
+  })
+}

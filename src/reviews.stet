@@ -5,7 +5,7 @@ import server/http { Request, Response, SignedIn }
 import server/updates
 import server/verbs { Verbs }
 import ./hazards { Board }
-import ./project { Comment, Decision, Refusal, Verdict }
+import ./project { Comment, Decision, Project, Refusal, Verdict }
 import ./state { database }
 import ./views { Page, Paging, ProjectView }
 
@@ -45,6 +45,11 @@ fn record_decision(
   new: NewDecision,
 ) -> Response {
   database.write(request, caller, (state, tx) => {
+    // What's recorded is what the reviewer sent, so it's never of a file that came after they read.
+    claim before Project.decide(_, decider, recorded) {
+      decider == board and recorded.verdict == new.verdict and recorded.sha256 == new.sha256
+    }
+
     var project = state.project_for(caller, id)
     state.check_seat(board, tx.user_id)
     decision = Decision {
