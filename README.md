@@ -65,25 +65,63 @@ and projects have `items` and `next`, and take `?from=NEXT` and `?limit=` (50, a
 
 ## What's proved
 
+**Clearing a project**
 - A project's status is "cleared" exactly when it has a protocol, and every board that its current
-  flags require has an unrevoked approval with that file's hash.
-- Uploading a different file ends every approval. A decision is recorded only for the current file.
+  flags require has an unrevoked approval with that file's hash. Its other statuses, and its
+  standing with each board, are proved exactly too.
 - The flags require the boards in the table above, so adding one never removes a board. Changing
   the flags never alters a decision.
-- Whatever the route, only its teacher changes a project's flags or file, and a decision comes into
-  force only by someone who sits on that board and isn't the teacher.
-- Looking up or listing projects gives a person only their own and those that need a board of
-  theirs, unless they're the organizer.
-- A board is picked for a notice whenever it starts or stops being required, its approval starts or
-  stops being needed, or the file that it has to judge changes. Queuing the notices for its
-  reviewers and the teacher, and sending them, is only tested.
+- Uploading a different file ends every approval and send-back.
+- A decision is recorded with the verdict and the hash that were sent. It's accepted exactly when
+  the board is required, the hash is the current file's, the reviewer isn't the teacher, and no
+  other reviewer's send-back stands. Checking the reviewer's seat is a separate step, covered below.
+- A download is only ever of a file with the hash in its address.
 
-The proofs trust the server library's sign-in, store and file hashes.
+**Whatever the route,** including one that's added later:
+- Only its teacher changes a project's flags or file, and its title, student and teacher never
+  change.
+- A decision comes into force only by someone who sits on that board and isn't the teacher.
+- Until its file is replaced or the project is withdrawn, a send-back is lifted only by its author.
+- When a project joins a board's queue, leaves it or changes while it's there, the counter that the
+  board's live events watch goes up. Sending the event is only tested.
+
+**What people are shown**
+- Looking a project up succeeds exactly for its teacher, the organizer and the reviewers of the
+  boards that it needs. Anyone else gets the very same refusal as if it didn't exist.
+- A page of the list has only projects that the caller may see, in the status that was asked for,
+  and its filter drops no such project.
+- A board's queue opens exactly for its reviewers. It holds every project that waits for the board,
+  and no other. Cutting a list or a queue into pages that miss nothing, and their order, are only
+  tested.
+- A project's reply has its true `status`, `hazards`, `required_boards` and protocol hash. For each
+  required board it has the true `standing`, and the last decision's verdict, hash and `is_revoked`.
+  Its other fields, and writing it as JSON, are only tested.
+
+**Notices**
+- A board is picked for a notice exactly when it starts or stops being required, or while it's
+  required, it starts or stops having approved or sent back the file, or the file changes.
+- For a changed project, a notice is queued for each reviewer on each picked board, for the teacher
+  if any board is picked, and for nobody else. So none goes to someone who couldn't see the project
+  either before or after. The store hands over every changed project, with no call by the route.
+  That step, that nobody is queued the same notice twice, and wording and sending the mail are only
+  tested.
+
+The proofs trust the server library's sign-in, store, indexes, job queue and file hashes. They say
+nothing of a request that panics, or of what its timing gives away.
 
 ## What's only tested or checked at run time
 
 Every change is checked for the limit on a teacher's projects, and for a seat that's changed by
 anyone but the organizer. The rest is tested on the real server in a simulation: that routes pass on
-what they're sent, PDF-only uploads, downloads, queues, live events, mail, accounts, races between
-reviewers and uploads, and crashes. Generated histories are compared with a plain model, and
-test/run.stet gives the built program the largest file and a teacher's most projects.
+the real caller and what they're sent, PDF-only uploads, downloads, live events, mail, accounts,
+races between reviewers and uploads, and crashes.
+
+- Generated histories have three projects, two teachers, changing seats, withdrawals and restarts.
+  After each step, everyone's lists, queues, live events and number of mails are compared with a
+  plain model.
+- Outsiders try every route but logging in, with and without a project that's hidden from them, and
+  have to be sent the same. That covers a list's pages and cursors, which the proofs don't.
+- test/run.stet gives the built program the largest file and a teacher's most projects.
+
+Nothing here tests the limit of 10 GiB on a teacher's files, which the library applies, or a real
+mail relay.

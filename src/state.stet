@@ -21,7 +21,7 @@ pub ProjectIndexes is store.Indexes<Text, Project> {
   fn add_keys(edit self, _id: Text, project: Project) {
     @teacher.add(project.teacher_id)
 
-    // A proof can't follow a loop here. If a board is left out, the claim on `State.queue` fails.
+    // A proof can't follow a loop here. If a board is left out, a claim on `whole_queue` fails.
     @enqueue(:human_subjects, project)
     @enqueue(:animal_care, project)
     @enqueue(:scientific_review, project)
