@@ -42,7 +42,7 @@
   reviewer on each such board, unless they've since been unseated or disabled.
 - A teacher who sits on such a board gets both the teacher's mail and the reviewer's.
 - A board's live event comes when a project joins its queue, leaves it, or changes while it's there.
-  The stream ends when its reviewer is unseated, and within 30 seconds if they log out or are
+  The stream ends when its reviewer is unseated, and in about 30 seconds if they log out or are
   disabled.
 - A notice says where the project stands as it's sent. It may arrive twice, and is given up if it
   can't be sent for three days.

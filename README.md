@@ -72,9 +72,9 @@ and projects have `items` and `next`, and take `?from=NEXT` and `?limit=` (50, a
 - The flags require the boards in the table above, so adding one never removes a board. Changing
   the flags never alters a decision.
 - Uploading a different file ends every approval and send-back.
-- A decision is recorded with the verdict and the hash that were sent. It's accepted exactly when
-  the board is required, the hash is the current file's, the reviewer isn't the teacher, and no
-  other reviewer's send-back stands. Checking the reviewer's seat is a separate step, covered below.
+- A decision has the verdict and the hash that were sent. Once its reviewer is known to sit on the
+  board, it's accepted exactly when the board is required, the hash is the current file's, the
+  reviewer isn't the teacher, and no other reviewer's send-back stands.
 - A download is only ever of a file with the hash in its address.
 
 **Whatever the route,** including one that's added later:
@@ -113,8 +113,8 @@ nothing of a request that panics, or of what its timing gives away.
 
 Every change is checked for the limit on a teacher's projects, and for a seat that's changed by
 anyone but the organizer. The rest is tested on the real server in a simulation: that routes pass on
-the real caller and what they're sent, PDF-only uploads, downloads, live events, mail, accounts,
-races between reviewers and uploads, and crashes.
+the real caller and what they're sent, and save the result, as well as PDF-only uploads, downloads,
+live events, mail, accounts, races between reviewers and uploads, and crashes.
 
 - Generated histories have three projects, two teachers, changing seats, withdrawals and restarts.
   After each step, everyone's lists, queues, live events and number of mails are compared with a
