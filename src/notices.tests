@@ -1,5 +1,7 @@
 import json
-import server/scenarios { Reply, checkpoint, last_as_reply, power_loss, set_peer, start, wait }
+import server/scenarios {
+  Checkpoint, Reply, checkpoint, last_as_reply, power_loss, set_peer, start, wait,
+}
 import ./helpers {
   address_of, decide, id_of, join, new_project, organizer, reviewer, set_flags, upload, with_server,
 }
@@ -140,5 +142,27 @@ test "a notice is tried for three days, and then given up" {
       set_peer("smtp", :ok)
       wait(30m, jumps: 10)
     }).size == expected
+  })
+}
+
+fn last_subject(since: Checkpoint, name: Str) -> Text {
+  last_as_reply(since.outgoing_calls("MAIL {address_of(name)}")).header("subject")
+}
+
+test "a slow 'cleared' doesn't arrive after the news of a revision" {
+  with_server(() => {
+    (ann, rae) = (join("ann"), reviewer("rae", "animal_care"))
+    path = new_project(ann, ["animals"])
+    _ = upload(ann, path, "one")
+    wait(5s)
+    since = checkpoint()
+    simulate(replay: "slow(smtp_request, 1)", () => {
+      expect decide(rae, path, "animal_care", "approve", "one").text_at("status") == "cleared"
+      expect upload(ann, path, "two").text_at("status") == "in_review"
+      wait(1s)
+    })
+
+    wait(2m)
+    expect last_subject(since, "ann") == "[in review] Mazes by ann"
   })
 }
