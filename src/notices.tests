@@ -166,3 +166,45 @@ test "a slow 'cleared' doesn't arrive after the news of a revision" {
     expect last_subject(since, "ann") == "[in review] Mazes by ann"
   })
 }
+
+type Step = approve | send_back | revise | flag_people | unflag_people | withdraw
+
+test "whichever mail is held up, each person's last one says where the project stands" {
+  set_time_limit(120s)
+  steps = [each(Step.all), each(Step.all)]
+  with_server(() => {
+    (ann, rae) = (join("ann"), reviewer("rae", "animal_care"))
+    since = checkpoint()
+    path = new_project(ann, ["animals"])
+    _ = upload(ann, path, "one")
+    wait(5s)
+    simulate(only: [:slow], () => {
+      var file = "one"
+      for step in steps {
+        if step is :revise { file.add(", revised") }
+        _ = match step {
+          :approve | :send_back => decide(rae, path, "animal_care", step.name, file)
+          :revise => upload(ann, path, file)
+          :flag_people => set_flags(ann, path, ["animals", "people"])
+          :unflag_people => set_flags(ann, path, ["animals"])
+          :withdraw => ann.delete(path)
+        }
+      }
+
+      wait(1s)
+    })
+
+    wait(2m)
+    shown = ann.get(path)
+    (status, standing) = if shown.status() == 404 {
+      (Text("withdrawn"), Text("not_required"))
+    } else {
+      last = shown.int_at("reviews.size") - 1
+      (shown.text_at("status"), shown.text_at("reviews.{last}.standing"))
+    }
+
+    expect last_subject(since, "ann") == "[{status.replace("_", " ")}] Mazes by ann"
+    words = standing.replace("_", " ").replace("pending", "approval needed")
+    expect last_subject(since, "rae") == "[animal-care board: {words}] Mazes by ann"
+  })
+}
