@@ -44,8 +44,9 @@
 - A board's live event comes when a project joins its queue, leaves it, or changes while it's there.
   The stream ends when its reviewer is unseated, and in about 30 seconds if they log out or are
   disabled.
-- A notice says where the project stands as it's sent. It may arrive twice, and is given up if it
-  can't be sent for three days.
+- A notice says where the project stands as it's sent. The notices about one teacher's projects go
+  to the relay one at a time, so the last one has the latest news.
+- A notice may arrive twice, and is given up if it can't be sent for three days.
 - Withdrawing a project deletes it, with its file and its decisions.
 - A project's title, student and teacher can't be changed.
 - A project that someone may not see gets 404.

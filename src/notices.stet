@@ -157,7 +157,8 @@ pub fn queue(state: State, edit tx: Tx, id: Str, was: Project?, now: Project?) {
   }
 }
 
-// The jobs are all the teacher's, so that one busy teacher doesn't delay the others' mail.
+// The jobs are all the teacher's, so that one busy teacher doesn't delay the others' mail, and so
+// that `send_queued` can keep a project's mail in order.
 inline fn add_job(edit tx: Tx, teacher_id: Str, notice: Notice) {
   claim jobs.Queue.add called
 
@@ -168,7 +169,9 @@ inline fn add_job(edit tx: Tx, teacher_id: Str, notice: Notice) {
 
 // Sends the queued notices until the server stops.
 pub fn send_queued(sender: smtp.Address) {
-  Notices {}.run_calls(database, :one_peer, job => send(sender, job))
+  // Each teacher's go one at a time, or a slow notice could be overtaken by newer news.
+  options = jobs.Options { max_concurrent_per_owner: 1 }
+  Notices {}.run_calls(database, :one_peer, job => send(sender, job), options)
 }
 
 // Jobs run in any order, so a notice says where the project stands as it's sent. Otherwise a
