@@ -83,6 +83,13 @@ fn count_queue(reviewer: web.Client) -> Int {
   }
 }
 
+fn check_changes_are_used_up(teacher: web.Client, id: Str) {
+  request = web.Request { method: "PUT", body: :json(`{"hazards":["people"]}`) }
+  if teacher.send("/projects/{id}/hazards", request).status() != 409 {
+    panic("a teacher can go on having the reviewers mailed")
+  }
+}
+
 fn main() {
   url = settings.url("URL") else panic("URL isn't set")
   var server = start()
@@ -91,10 +98,11 @@ fn main() {
 
   name = "🐁".repeat(200)
   new = json.object().put("title", name).put("student", name).put("hazards", ["animals"]).finish()
-  var id = ""
+  var ids = List<Text>()
   for _ in 0..most_projects {
-    id = olga.post_json<Project>("/projects", new).id
-    if upload(olga, id, pdf(100)) != 200 { panic("a small protocol was refused") }
+    added = olga.post_json<Project>("/projects", new).id
+    if upload(olga, added, pdf(100)) != 200 { panic("a small protocol was refused") }
+    ids.push(added)
   }
 
   if olga.send("/projects", web.Request { method: "POST", body: :json(new) }).status() != 409 {
@@ -103,9 +111,17 @@ fn main() {
 
   if count_queue(rae) != most_projects { panic("the queue isn't whole") }
 
+  // On the busiest day that's allowed, a teacher also revises every one of them.
+  id = ids.pop() else panic("there are no projects")
+  for other in ids {
+    if upload(olga, other, pdf(101)) != 200 { panic("a revision was refused") }
+  }
+
   largest = pdf(largest_protocol)
   if upload(olga, id, largest) != 200 { panic("the largest protocol was refused") }
   if upload(olga, id, pdf(largest_protocol + 1)) != 413 { panic("a larger one wasn't refused") }
+
+  check_changes_are_used_up(olga, id)
 
   sha256 =
     olga.get_json<Project>("/projects/{id}").protocol?.sha256 else panic("it has no protocol")
@@ -122,6 +138,7 @@ fn main() {
   // The approval and its file are really on the disk.
   _ = exec.stop(server, :kill, 0s)
   server = start()
+  check_changes_are_used_up(olga, id)
   cleared = olga.get_json<Page>("/projects?status=cleared").items
   if cleared.size != 1 or cleared[0].id != id { panic("the approval is lost") }
 
