@@ -52,3 +52,6 @@
 - A project that someone may not see gets 404.
 - The limits are 25 MiB for a protocol, 200 characters for a title or a student's name, 4,000 for a
   comment, and 1,000 projects and 10 GiB of files for each teacher.
+- Each person can make 3,000 changes to projects in a day, which begins with their first. Past that
+  they get 409. Registering, changing flags, uploading, deciding and withdrawing all count, unless
+  they're refused or change nothing.

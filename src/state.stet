@@ -14,6 +14,10 @@ pub const organizer_role = 1
 
 const max_projects_per_teacher = 1_000
 
+// A change to a project may mail every reviewer, so this bounds the mail that one person causes.
+// It's enough to register, upload and revise all of a teacher's projects.
+const max_changes_per_day = 3 * max_projects_per_teacher
+
 // `queue` has the projects that wait for each board, by the board's name and the time of upload.
 pub data ProjectIndexes { teacher: store.Index<Text>, queue: store.Index<(Text, Moment)> }
 
@@ -37,11 +41,15 @@ type Projects = store.Table<Text, Project, store.InMemory, ProjectIndexes>
 
 pub data Seat {}
 
+// How many changes to projects someone has made in the day that began at `since`.
+data Tally { since: Moment, changes: Int = 0 }
+
 pub type State {
   projects: Projects = store.Table(),
   // by the board's name and the reviewer's id
   seats: store.Table<(Text, Text), Seat> = store.Table(),
   queue_versions: store.Table<Text, Int> = store.Table(),  // by the board's name
+  tallies: store.Table<Text, Tally> = store.Table(),       // by the person's id
 }
 
 pub State is store.Tables
@@ -55,17 +63,20 @@ pub State is saved_state.Stored {
 
   // The store calls this for every change, so no route or job can forget to.
   fn add_to_change(before: State, edit after: State, edit tx: Tx) {
+    var changes = 0
     _ = after.projects.all_changes(before.projects, (id, was, now) => {
       notices.queue(after, edit tx, id, was, now)
+      changes += 1
       true
     })
 
+    if changes > 0 { after.add_to_tally(tx.user_id, tx.now, changes) }
     after.wake_queues(before)
   }
 
   fn rules(before: State, after: State, edit tx: Tx) {
     // A new table won't compile until it's listed here.
-    State { projects, seats, queue_versions: _ } = after
+    State { projects, seats, queue_versions: _, tallies } = after
 
     by_teacher =
       projects.all_changes(before.projects, (_, was, now) => is_by_teacher(tx.user_id, was, now))
@@ -120,6 +131,17 @@ pub State is saved_state.Stored {
       within_quota,
       message: "You have too many projects.",
     )
+
+    within_day = tallies.all_new_values(
+      before.tallies,
+      tally => tally.changes,
+      changes => changes <= max_changes_per_day,
+    )
+    tx.guard_rule(
+      "a person's changes in a day are limited",
+      within_day,
+      message: "You have made too many changes. Try again tomorrow.",
+    )
   }
 }
 
@@ -165,6 +187,14 @@ pub fn State.save_project(edit self, id: Str, project: Project) {
 }
 
 pub fn State.remove_project(edit self, id: Str) { @projects.remove(id) }
+
+// A person's day begins with their first change, and ends early if the clock is set back past that.
+fn State.add_to_tally(edit self, person_id: Str, now: Moment, changes: Int) {
+  var tally = @tallies.get(person_id) else Tally { since: now }
+  if now < tally.since or now >= tally.since + 24h { tally = Tally { since: now } }
+  tally.changes += changes
+  @tallies.put(person_id, tally)
+}
 
 // Raises the version of each queue that a project has joined, left or changed in since `before`.
 fn State.wake_queues(edit self, before: State) {

@@ -140,3 +140,11 @@ test "a change to several projects queues the notices of each" {
   // for Ann, Rae and Rob, of the mice and the fish
   expect SavedNotices {}.count_for(tx, "ann") == 6
 }
+
+test "a tally starts afresh after a day, or if the clock is set back" {
+  (later, expected) = each((0s, 5), (24h - 1ms, 5), (24h, 3), (-1ms, 3))
+  var state = State {}
+  state.add_to_tally("ann", Moment.epoch(), 2)
+  state.add_to_tally("ann", Moment.epoch() + later, 3)
+  expect state.tallies.get("ann")?.changes == expected
+}
