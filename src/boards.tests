@@ -1,5 +1,5 @@
 import server/scenarios
-import ./helpers { id_of, join, new_project, reviewer, set_flags, upload, with_server }
+import ./helpers { decide, id_of, join, new_project, reviewer, set_flags, upload, with_server }
 
 with scenarios
 
@@ -35,5 +35,26 @@ test "a reviewer sees a project only while it needs a board that they sit on" {
 
     _ = helpers.organizer().delete("/boards/animal_care/reviewers/{id_of(rae)}")
     expect rae.get(path).status() == 404 and rae.get(url).status() == 404
+  })
+}
+
+test "repeating a decision doesn't show a project to a reviewer who has lost sight of it" {
+  cause = each("unflagged", "withdrawn", "unseated")
+  with_server(() => {
+    (ann, rae) = (join("ann"), reviewer("rae", "animal_care"))
+    path = new_project(ann, ["animals"])
+    _ = upload(ann, path, "plan")
+    repeater = rae.with_header("idempotency-key", "once")
+    first = decide(repeater, path, "animal_care", "approve", "plan")
+    expect first.contains("Pupil of ann")
+    expect decide(repeater, path, "animal_care", "approve", "plan").body == first.body
+
+    _ = match cause {
+      "unflagged" => set_flags(ann, path, ["people"])
+      "withdrawn" => ann.delete(path)
+      else => helpers.organizer().delete("/boards/animal_care/reviewers/{id_of(rae)}")
+    }
+
+    expect decide(repeater, path, "animal_care", "approve", "plan").status() == 404
   })
 }
