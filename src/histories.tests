@@ -1,7 +1,7 @@
 // Generated histories of a whole fair, through the real routes. After each step, what everyone is
 // shown, mailed and told live is compared with src/model.tests.
 import json { Json }
-import server/scenarios { OpenStream, TestClient, checkpoint, kill, start, wait }
+import server/scenarios { OpenStream, Reply, TestClient, checkpoint, kill, start, wait }
 import ./helpers {
   address_of, decide, hash_of, id_of, join, organizer, register, set_flags, upload, with_server,
 }
@@ -69,12 +69,19 @@ type Action =
   | try_decision(Person, Panel, Vote, Plan)
   | restart
 
+type Write = project_edit(Edit) | decision(Panel, Vote, Plan)
+
+// A write that was saved, with its idempotency key and its reply.
+data Saved { write: Write, key: Text, status: Int, body: Text }
+
 // `clients` and `person_ids` are by Person, and `project_ids` by Slot. Each seat has a stream.
+// `saved` has each person's last write to each project.
 data Run {
   clients: List<TestClient>,
   person_ids: List<Text>,
   project_ids: List<Text> = ["none", "none", "none"],
   streams: Map<(Panel, Person), OpenStream> = Map(),
+  saved: Map<(Person, Text), Saved> = Map(),
   fair: Fair = Fair {},
 }
 
@@ -86,20 +93,36 @@ fn Run.register(edit self, slot: Slot, flags: Set<Flag>) {
   @fair.entries.push(Entry { id, teacher: slot.teacher, flags })
 }
 
-fn Run.edit_project(edit self, by: Person, id: Str, change: Edit) {
-  (client, path) = (@client(by), "/projects/{id}")
-  reply = match change {
-    :set_flags(flags) => set_flags(client, path, flags.map(flag => flag.name))
-    :upload(plan) => upload(client, path, plan.name)
-    :withdraw => client.delete(path)
+fn Run.send(self, by: Person, id: Str, write: Write, key: Str) -> Reply {
+  (client, path) = (@client(by).with_header("idempotency-key", key), "/projects/{id}")
+  match write {
+    :project_edit(:set_flags(flags)) => set_flags(client, path, flags.map(flag => flag.name))
+    :project_edit(:upload(plan)) => upload(client, path, plan.name)
+    :project_edit(:withdraw) => client.delete(path)
+    :decision(panel, vote, plan) => decide(client, path, panel.name, vote.name, plan.name)
+  }
+}
+
+fn Run.write(edit self, by: Person, id: Str, write: Write) {
+  key = "after-{@fair.changes}"
+  reply = @send(by, id, write, key)
+  status = match write {
+    :project_edit(change) => @fair.edit_entry(by, id, change)
+    :decision(panel, vote, plan) => @fair.decide(by, id, panel, vote, plan)
   }
 
-  expect reply.status() == @fair.edit_entry(by, id, change)
+  expect reply.status() == status
+  if status < 300 {
+    @saved[(by, Text(id))] = Saved { write, key, status, body: reply.body }
+  }
+}
+
+fn Run.edit_project(edit self, by: Person, id: Str, change: Edit) {
+  @write(by, id, :project_edit(change))
 }
 
 fn Run.decide(edit self, by: Person, id: Str, panel: Panel, vote: Vote, plan: Plan) {
-  reply = decide(@client(by), "/projects/{id}", panel.name, vote.name, plan.name)
-  expect reply.status() == @fair.decide(by, id, panel, vote, plan)
+  @write(by, id, :decision(panel, vote, plan))
 }
 
 // Has the board's `nth` reviewer decide on the current file.
@@ -192,10 +215,25 @@ fn Run.check_project(self, id: Str) {
     == @fair.entries.filter(entry => entry.status() == status).map(shown)
 }
 
+// A repeat gets its first reply if it's from the project's teacher, or someone who may still see
+// it. The checks that follow show that it changes nothing.
+fn Run.check_repeats(self) {
+  for (by, id), first in @saved {
+    reply = @send(by, id, first.write, first.key)
+    is_shown = @fair.find(id) is some(entry) and @fair.can_see(by, entry)
+    if is_shown or first.write is :project_edit(_) {
+      expect reply.status() == first.status and reply.body == first.body
+    } else {
+      expect reply.status() == 404
+    }
+  }
+}
+
 fn Run.step(edit self, slot: Slot, action: Action) {
   (since, earlier) = (checkpoint(), copy @fair)
   @act(slot, action)
   id = @project_ids[Int(slot)]
+  @check_repeats()
   wait(1s)
 
   mailed = @fair.mailed_since(earlier, id)
