@@ -50,6 +50,8 @@
 - Withdrawing a project deletes it, with its file and its decisions.
 - A project's title, student and teacher can't be changed.
 - A project that someone may not see gets 404.
+- A write that's repeated under its `idempotency-key` within a day gets its first reply, and isn't
+  done again. A reviewer who may no longer see the project gets 404 instead.
 - The limits are 25 MiB for a protocol, 200 characters for a title or a student's name, 4,000 for a
   comment, and 1,000 projects and 10 GiB of files for each teacher.
 - Each person can make 3,000 changes to projects in a day, which begins with their first. Past that

@@ -27,9 +27,8 @@ fn seat(organizer: Staff<Text>, request: Request, board: Board, id: Str) -> Resp
 }
 
 fn unseat(organizer: Staff<Text>, request: Request, board: Board, id: Str) -> Response {
-  database.write(request, organizer, (state, tx) => {
+  database.write(request, organizer, (state, _) => {
     state.unseat(board, id)
-    tx.withhold_stored_responses(id)  // Or repeating an old request would show them a project.
     http.empty(204)
   })
 }

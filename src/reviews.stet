@@ -44,6 +44,10 @@ fn record_decision(
   board: Board,
   new: NewDecision,
 ) -> Response {
+  // A repeat under an idempotency key is sent its first reply without running the change, and the
+  // reviewer may have lost sight of the project since.
+  _ = database.read(request, state => state.project_for(caller, id))
+
   database.write(request, caller, (state, tx) => {
     // What's recorded is what the reviewer sent, so it's never of a file that came after they read.
     claim before Project.decide(_, decider, recorded) {
