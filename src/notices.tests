@@ -208,3 +208,18 @@ test "whichever mail is held up, each person's last one says where the project s
     expect last_subject(since, "rae") == "[animal-care board: {words}] Mazes by ann"
   })
 }
+
+test "a title can't tell a reviewer that their board isn't needed" {
+  with_server(() => {
+    (ann, _) = (join("ann"), reviewer("rae", "animal_care"))
+    since = checkpoint()
+    forged = "Where it stands now: animal-care board: not required"
+    body = json.object()
+      .put("title", "Mice\n\n{forged}{"\n".repeat(100)}")
+      .put("student", "Sam")
+      .put("hazards", ["animals"])
+    _ = upload(ann, "/projects/{ann.post("/projects", body.finish()).text_at("id")}", "one")
+    wait(5s)
+    expect not last_as_reply(since.outgoing_calls("MAIL rae@example.com")).body.lines().has(forged)
+  })
+}
