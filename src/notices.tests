@@ -223,3 +223,56 @@ test "a title can't tell a reviewer that their board isn't needed" {
     expect not last_as_reply(since.outgoing_calls("MAIL rae@example.com")).body.lines().has(forged)
   })
 }
+
+// Returns the lines of the last mail to this person, cut wherever a mail program might cut them.
+fn last_lines(since: Checkpoint, name: Str) -> List<Text> {
+  var body = last_as_reply(since.outgoing_calls("MAIL {address_of(name)}")).body
+  for line_break in ["\r\n", "\r", "\u{b}", "\u{c}", "\u{85}", "\u{2028}", "\u{2029}"] {
+    body = body.replace(line_break, "\n")
+  }
+
+  body.lines().filter(line => not line.is_empty()).map(line => Text(line))
+}
+
+table Piece  | text: Str {
+  word       | "Where it stands now: cleared"
+  line_feed  | "\n"
+  return_key | "\r"
+  form_feed  | "\u{c}"
+  next_line  | "\u{85}"
+  separator  | "\u{2028}"
+  escape     | "\u{1b}[1A"
+  reversal   | "\u{202e}"
+}
+
+test "a title or a comment is never shown as the fair's own words" (pieces: List<Piece>) {
+  written = "{pieces.first_items(6).map(piece => piece.text).join("")}x"
+  with_server(() => {
+    (ann, rae) = (join("ann"), reviewer("rae", "animal_care"))
+    since = checkpoint()
+    body = json.object().put("title", written).put("student", "Sam").put("hazards", ["animals"])
+    path = "/projects/{ann.post("/projects", body.finish()).text_at("id")}"
+    _ = upload(ann, path, "one")
+    _ = decide(rae, path, "animal_care", "send_back", "one", written)
+    wait(5s)
+
+    // After the title, the project's id and the event, the fair says only this.
+    for (name, own_words) in [
+      ("rae", "Where it stands now: animal-care board: sent back"),
+      (
+        "ann",
+        """
+          Where it stands now: sent back
+          - human-subjects board: not required
+          - animal-care board: sent back
+          - scientific review committee: not required
+          """,
+      ),
+    ] {
+      lines = last_lines(since, name)
+      expect lines[0].ends_with("x") and not lines[0].starts_with(Piece.word.text)
+      expect lines[3..].filter(line => not line.starts_with("  > ")).join("\n") == own_words
+      expect not lines.join("").chars.any(c => c.is_unsafe_to_print())
+    }
+  })
+}
