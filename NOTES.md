@@ -46,6 +46,8 @@
   disabled.
 - A notice says where the project stands as it's sent. The notices about one teacher's projects go
   to the relay one at a time, so the last one has the latest news.
+- In a notice, a title stays on one line and every line of a comment is quoted. Control characters
+  and marks of direction become spaces.
 - A notice may arrive twice, and is given up if it can't be sent for three days.
 - Withdrawing a project deletes it, with its file and its decisions.
 - A project's title, student and teacher can't be changed.

@@ -188,8 +188,9 @@ fn send(sender: smtp.Address, job: jobs.Job<Notice>) {
     none => for_teacher(project)
   }
 
+  title = on_one_line(notice.title)
   text = """
-    {notice.title}
+    Title: {title}
     Project {notice.project_id}
 
     {job.added_at}: {notice.event.sentence}
@@ -205,9 +206,19 @@ fn send(sender: smtp.Address, job: jobs.Job<Notice>) {
   jobs.require_sent(mail.try_send("", smtp.Mail {
     sender: smtp.Mailbox { name: "Science fair safety review", address: sender },
     to: [smtp.Mailbox { name: "", address }],
-    subject: "[{summary}] {notice.title}",
+    subject: "[{summary}] {title}",
     text,
   }))
+}
+
+// Keeps what a person wrote from starting a line of its own, which would read as the fair's.
+fn on_one_line(written: Str) -> Text {
+  var line = ""
+  for c in written.chars {
+    line.push_char(if c.is_unsafe_to_print() { ' ' } else { c })
+  }
+
+  line
 }
 
 fn for_reviewer(board: Board, project: Project?) -> (Text, Text) {
@@ -220,7 +231,7 @@ fn for_teacher(found: Project?) -> (Text, Text) {
   for board in Board.all {
     details.add("- {board.title}: {standing_words(project.standing(board))}\n")
     if project.requires(board) and project.decision_in_force(board) is some(decision) {
-      for line in decision.comment.lines() { details.add("  > {line}\n") }
+      for line in decision.comment.lines() { details.add("  > {on_one_line(line)}\n") }
     }
   }
 
