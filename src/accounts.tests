@@ -1,5 +1,6 @@
-import server/scenarios { anonymous }
+import server/scenarios { anonymous, checkpoint, start_command, wait }
 import ./helpers { id_of, join, mailed_code, send_invitation, try_log_in, use_code, with_server }
+import ./main
 
 with scenarios
 
@@ -48,4 +49,25 @@ test "someone who's disabled is kept out until they're enabled" {
     expect try_log_in("ann").status() == 200
     expect olga.patch("/people/{id_of(olga)}", `{"disabled":true}`).status() == 403
   })
+}
+
+test "an invitation is either mailed or refused" {
+  (name, is_mailed) = each(("a+b", true), ("o'neil", true), ("a%b", false), ("a!b", false))
+  with_server(() => {
+    (olga, since) = (helpers.organizer(), checkpoint())
+    expect send_invitation(olga, name).status() == if is_mailed { 201 } else { 400 }
+    wait(20s)
+    expect since.outgoing_calls("MAIL").size == if is_mailed { 1 } else { 0 }
+    expect olga.get("/people").int_at("items.size") == if is_mailed { 2 } else { 1 }
+  })
+}
+
+test "the server doesn't start with an organizer whom it can't mail" {
+  settings = ["SMTP=log", "MAIL_FROM=fair@example.com", "ORGANIZER_PASSWORD=olga password"]
+  scenarios.run(
+    main.main,
+    autostart: false,
+    settings: settings + ["ORGANIZER_EMAIL=a%b@example.com"],
+    () => { expect start_command("").wait_for_exit(5s) == 2 },
+  )
 }
