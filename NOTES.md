@@ -48,7 +48,10 @@
   to the relay one at a time, so the last one has the latest news.
 - In a notice, a title stays on one line and every line of a comment is quoted. Control characters
   and marks of direction become spaces.
-- A notice may arrive twice, and is given up if it can't be sent for three days.
+- A notice may arrive twice. It's given up if it can't be sent for three days, or at once if the
+  relay refuses its address or its text.
+- An address that can't be mailed, such as one with `%` or `!`, can't be invited or be the
+  organizer's.
 - Withdrawing a project deletes it, with its file and its decisions.
 - A project's title, student and teacher can't be changed.
 - A project that someone may not see gets 404.

@@ -2,6 +2,7 @@
 // each teacher and reviewer, who then chooses a password with a mailed code.
 import error
 import json { Json }
+import smtp
 import server/account
 import server/http { Anyone, Created, NoLimit, Reply, Request, Response, SignedIn, Staff }
 import server/members { Member }
@@ -75,6 +76,12 @@ data Invitation is Json { name: Text }
 fn invite(organizer: Staff<Text>, request: Request, invitation: Invitation) -> Response {
   database.write(request, organizer, (_, tx) => {
     member = password_reset.invite(edit tx, invitation.name, members.as_staff(organizer), database)
+
+    // The library allows some names that it won't mail, such as a%b@example.com.
+    if smtp.Address.parse_international(member.name) is none {
+      fail error.bad_request("that address can't be mailed", code: "bad_name")
+    }
+
     Created(person_of(member)).respond()
   })
 }

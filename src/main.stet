@@ -61,6 +61,7 @@ pub fn main() {
   // Check the settings first, since opening the data may upgrade it, and that can't be undone.
   http_config.validate(host)
   _ = mail_relay()
+  _ = settings.parsed("ORGANIZER_EMAIL", smtp.Address.parse_international, "an email address")
   with saved_state.Store = database.open(store_options) {
     members.add_admin_from_env("ORGANIZER_EMAIL", "ORGANIZER_PASSWORD", database, organizer_role)
 
