@@ -131,8 +131,10 @@ fn reviewers_told(
 
 // Queues a notice for each reviewer whom the change concerns, and for the teacher.
 pub fn queue(state: State, edit tx: Tx, id: Str, was: Project?, now: Project?) {
-  claim before add_job(_, _, notice) {
-    notice.project_id == id and is_owed(state, was, now, notice.recipient_id, notice.board)
+  claim before add_job(_, owner, notice) {
+    notice.project_id == id
+      and is_owed(state, was, now, notice.recipient_id, notice.board)
+      and (now else was)?.teacher_id == owner
   }
 
   claim every (person_id, board) in recipients(state, was, now) {
@@ -161,6 +163,9 @@ pub fn queue(state: State, edit tx: Tx, id: Str, was: Project?, now: Project?) {
 // that `send_queued` can keep a project's mail in order.
 inline fn add_job(edit tx: Tx, teacher_id: Str, notice: Notice) {
   claim jobs.Queue.add called
+
+  // A claim can't read the job's value, so that it's `notice` is only tested.
+  claim before jobs.Queue.add(_, _, owner, _) { owner == teacher_id }
 
   Notices {}.add(edit tx, teacher_id, notice)
 }
