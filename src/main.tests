@@ -5,7 +5,8 @@ import server/scenarios { anonymous }
 import server/two_worlds
 import ./hazards { Board }
 import ./helpers {
-  decide, id_of, join, log_in, new_project, organizer, reviewer, upload, with_server,
+  decide, id_of, join, log_in, mailed_code, new_project, organizer, reviewer, send_invitation,
+  upload, with_server,
 }
 
 with scenarios
@@ -24,6 +25,10 @@ fn set_up_teacher(name: Str) -> Customer {
   for verdict in ["send_back", "approve"] {
     _ = decide(olga, path, "animal_care", verdict, "by {name}")
   }
+
+  // This is refused for its password, so the search is left a code that still works.
+  code = mailed_code("new{name}", () => { _ = send_invitation(olga, "new{name}") })
+  expect anonymous().post("/password", "code={code}&password=short", :form).status() == 400
 
   Customer {
     people: [teacher],
