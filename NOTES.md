@@ -11,6 +11,12 @@
    boards have to approve A again, because the spec says that a revision *revokes* approvals.
 4. **Does a second flag for the same board need a new approval?** Today, no. An approval is of a
    file, so it still counts if microbes are ticked after the committee approved chemicals.
+5. **Is 3,000 changes a day the right limit for one person?** The spec has none. It fits a teacher
+   with the full 1,000 projects, but still lets one account send each reviewer 3,000 mails a day. A
+   lower one, or a digest, would spare their inboxes and the relay's quota.
+6. **Should the organizer hear when a project is stuck?** Today, no. A notice that's given up is
+   only logged, and no route sends it again. Nobody is told if a required board has no reviewer.
+   And if a teacher leaves, nobody else can revise or withdraw their projects.
 
 ## Rules that must always hold
 1. A project is cleared only when every board that its current flags require has approved its

@@ -82,12 +82,14 @@ and projects have `items` and `next`, and take `?from=NEXT` and `?limit=` (50, a
   change.
 - A decision comes into force only by someone who sits on that board and isn't the teacher.
 - Until its file is replaced or the project is withdrawn, a send-back is lifted only by its author.
+  It holds the project back only while its board is required, which the teacher's flags decide.
 - When a project joins a board's queue, leaves it or changes while it's there, the counter that the
   board's live events watch goes up. Sending the event is only tested.
 
 **What people are shown**
 - Looking a project up succeeds exactly for its teacher, the organizer and the reviewers of the
-  boards that it needs. Anyone else gets the very same refusal as if it didn't exist.
+  boards that it needs. Anyone else gets the very same refusal as if it didn't exist. What a write
+  is sent when it's repeated under an idempotency key is only tested.
 - A page of the list has only projects that the caller may see, in the status that was asked for,
   and its filter drops no such project.
 - A board's queue opens exactly for its reviewers. It holds every project that waits for the board,
@@ -100,28 +102,30 @@ and projects have `items` and `next`, and take `?from=NEXT` and `?limit=` (50, a
 **Notices**
 - A board is picked for a notice exactly when it starts or stops being required, or while it's
   required, it starts or stops having approved or sent back the file, or the file changes.
-- For a changed project, a notice is queued for each reviewer on each picked board, for the teacher
-  if any board is picked, and for nobody else. So none goes to someone who couldn't see the project
-  either before or after. The store hands over every changed project, with no call by the route.
-  That step, that nobody is queued the same notice twice, and wording and sending the mail are only
-  tested.
+- For a changed project, a notice is made for each reviewer on each picked board, for the teacher if
+  any board is picked, and for nobody else. So each is for someone who could see the project, before
+  the change or after it. The store hands over every changed project, with no call by the route.
+  That step, that each notice is queued just once and as it was made, and the mail's wording,
+  sending and order are only tested.
 
 The proofs trust the server library's sign-in, store, indexes, job queue and file hashes. They say
 nothing of a request that panics, or of what its timing gives away.
 
 ## What's only tested or checked at run time
 
-Every change is checked for the limit on a teacher's projects, and for a seat that's changed by
-anyone but the organizer. The rest is tested on the real server in a simulation: that routes pass on
-the real caller and what they're sent, and save the result, as well as PDF-only uploads, downloads,
-live events, mail, accounts, races between reviewers and uploads, and crashes.
+Every change is checked for the limits on a teacher's projects and on a person's changes in a day,
+and for a seat that's changed by anyone but the organizer. The rest is tested on the real server in
+a simulation: that routes pass on the real caller and what they're sent, and save the result, as
+well as PDF-only uploads, downloads, live events, mail, accounts, races between reviewers and
+uploads, and crashes.
 
 - Generated histories have three projects, two teachers, changing seats, withdrawals and restarts.
-  After each step, everyone's lists, queues, live events and number of mails are compared with a
-  plain model.
+  After each step, earlier writes are repeated, and everyone's lists, queues, live events and number
+  of mails are compared with a plain model.
+- After any two changes to a project, with mail held up, each person's last mail has to be true.
 - Outsiders try every route but logging in, with and without a project that's hidden from them, and
   have to be sent the same. That covers a list's pages and cursors, which the proofs don't.
-- test/run.stet gives the built program the largest file and a teacher's most projects.
+- test/run.stet gives the built program the largest file, and a teacher's most projects and changes.
 
 Nothing here tests the limit of 10 GiB on a teacher's files, which the library applies, or a real
 mail relay.
