@@ -1,22 +1,9 @@
 # Notes
 
 ## Open questions
-1. **Can a teacher clear a project by unticking its flags?** Today, yes. The spec goes by the
-   current flags, so a project that has a protocol and no flags is cleared, even if a board had sent
-   it back. That board's reviewers are emailed when they stop being needed.
-2. **Which flag needs which board?** The spec doesn't say. People need the human-subjects board,
-   animals need the animal-care board, and chemicals and microbes need the scientific review
-   committee. Some fairs send animal projects to the committee as well.
-3. **Does an approval come back if its file does?** Today, no. After files A, B and A again, the
-   boards have to approve A again, because the spec says that a revision *revokes* approvals.
-4. **Does a second flag for the same board need a new approval?** Today, no. An approval is of a
-   file, so it still counts if microbes are ticked after the committee approved chemicals.
-5. **Is 3,000 changes a day the right limit for one person?** The spec has none. It fits a teacher
-   with the full 1,000 projects, but still lets one account send each reviewer 3,000 mails a day. A
-   lower one, or a digest, would spare their inboxes and the relay's quota.
-6. **Should the organizer hear when a project is stuck?** Today, no. A notice that's given up is
-   only logged, and no route sends it again. Nobody is told if a required board has no reviewer.
-   And if a teacher leaves, nobody else can revise or withdraw their projects.
+1. **What should a teacher do who has used up their 1,000 projects or their 10 GiB?** Nothing is
+   deleted now, so neither is ever freed, even from one year's fair to the next. Today they'd need
+   a new account, and at 10 GiB they can't revise the projects that they already have.
 
 ## Rules that must always hold
 1. A project is cleared only when every board that its current flags require has approved its
@@ -27,14 +14,27 @@
 4. Removing a flag never revokes an approval from a board that is still required.
 5. Only a board's own reviewers decide for it, and only a project's teacher changes its flags or
    its file.
-6. Nobody sees a project but its teacher, the organizer and the reviewers of the boards it needs.
+6. Nobody sees a project, its history or its files but its teacher, the organizer and the reviewers
+   of the boards it needs.
 7. When the approvals that a project needs change, its teacher and the reviewers concerned are told.
+8. Each accepted change to a project adds exactly one true entry to its history, and no entry, or
+   file that one names, is ever altered or lost.
+9. A withdrawn project is never cleared, and never changes again.
 
 ## Other rules
 - A project with no protocol isn't cleared, even if it has no flags.
+- A project that has a protocol and no flags is cleared, even if a board had sent it back.
 - Uploading the very same file again isn't a revision. It revokes nothing and mails nobody.
-- Only the current file is kept, and only each board's latest decision. A revoked decision is still
-  shown, marked `is_revoked`, until the board decides again.
+- Going back to an earlier file is a revision, and needs new approvals. The project still keeps just
+  one copy of that file. A decision on an earlier file is refused.
+- A second flag for the same board needs no new approval.
+- A project's reply has each required board's latest decision. A revoked one is still shown, marked
+  `is_revoked`, until the board decides again.
+- Every accepted decision is an entry in the history, even one that repeats the last, and so is a
+  change of flags that mails nobody. A refused request, a repeat under an idempotency key, the same
+  flags and the current file add nothing.
+- A project that was saved before histories were kept starts its own at its next change, as number
+  1. The file that it had then is kept too.
 - A file counts as a PDF if it begins as one does. Anything else gets 415.
 - One reviewer decides for the whole board, and nobody reviews their own project.
 - Any of a board's reviewers can replace its approval with a send-back. A send-back stands until
@@ -52,19 +52,30 @@
   disabled.
 - A notice says where the project stands as it's sent. The notices about one teacher's projects go
   to the relay one at a time, so the last one has the latest news.
-- In a notice, a title stays on one line and every line of a comment is quoted. Control characters
-  and marks of direction become spaces.
+- In a notice, a title or a student's name stays on one line, and every line of a comment is quoted.
+  Control characters and marks of direction become spaces.
+- A dropped objection is a board that the project no longer needs, and whose latest decision on it
+  is a send-back, even of an earlier file. It doesn't affect the status.
+- Each change that drops any objection sends the organizer one notice, besides any that she gets as
+  teacher or reviewer. It has the project's title, id and student, its teacher's address, and the
+  boards that this change dropped. If the server has been started with several organizers' addresses
+  over time, each gets one.
+- The organizer isn't told of a notice that's given up, a board with no reviewer, or the projects of
+  a teacher who has left.
 - A notice may arrive twice. It's given up if it can't be sent for three days, or at once if the
   relay refuses its address or its text.
 - An address that can't be mailed, such as one with `%` or `!`, can't be invited or be the
   organizer's.
-- Withdrawing a project deletes it, with its file and its decisions.
+- A withdrawn project keeps its flags, files and history, and needs no board, so only its teacher
+  and the organizer see it. Its teacher's further changes get 409 `withdrawn`. The list leaves it
+  out, unless `?status=withdrawn` or `?dropped=true` asks for it.
 - A project's title, student and teacher can't be changed.
 - A project that someone may not see gets 404.
 - A write that's repeated under its `idempotency-key` within a day gets its first reply, and isn't
   done again. A reviewer who may no longer see the project gets 404 instead.
 - The limits are 25 MiB for a protocol, 200 characters for a title or a student's name, 4,000 for a
-  comment, and 1,000 projects and 10 GiB of files for each teacher.
+  comment, and 1,000 projects and 10 GiB of files for each teacher. Withdrawn projects and earlier
+  files count. The server library also stops a teacher at 100,000 files, with 507.
 - Each person can make 3,000 changes to projects in a day, which begins with their first. Past that
   they get 409. Registering, changing flags, uploading, deciding and withdrawing all count, unless
   they're refused or change nothing.
