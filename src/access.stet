@@ -5,7 +5,9 @@ part of state
 // Who may see a project, flag by flag, for the claims below.
 spec fn State.is_involved(self, person_id: Str, role: Int, project: Project) -> Bool {
   role >= organizer_role or project.teacher_id == person_id or any hazard: Hazard {
-    project.flags.has(hazard) and @seats.row((hazard.board.name, person_id)) is not none
+    not project.is_withdrawn
+      and project.flags.has(hazard)
+      and @seats.row((hazard.board.name, person_id)) is not none
   }
 }
 
@@ -43,36 +45,53 @@ pub fn State.project_for(self, caller: SignedIn<Text>, id: Str) -> Project {
 // Returns a project for its teacher to change.
 pub fn State.own_project(self, caller: SignedIn<Text>, tx: Tx, id: Str) -> Project {
   claim succeeds
-    == (@shows(caller.id, caller.role, id) and @projects.row(id)?.teacher_id == tx.user_id)
+    == (@shows(caller.id, caller.role, id)
+      and @projects.row(id)?.teacher_id == tx.user_id
+      and @projects.row(id)?.is_withdrawn == false)
   claim if succeeds { identical(@projects.row(id), some(result)) }
 
   project = @project_for(caller, id)
   if project.teacher_id != tx.user_id { fail error.forbidden(code: "not_its_teacher") }
+  if project.is_withdrawn {
+    fail error.conflict("the project was withdrawn", code: "withdrawn")
+  }
+
   project
 }
 
-// Returns a page of the projects that the caller may see, oldest first, each with its id. With a
-// `status`, it has only those in that status.
+// Which projects a list is asked for.
+pub data Filter { status: Status? }
+
+spec fn Filter.asks_for(self, project: Project) -> Bool {
+  if @status is none { not project.is_withdrawn } else { @status == project.status() }
+}
+
+fn Filter.keeps(self, project: Project) -> Bool {
+  wanted = @status else return not project.is_withdrawn
+  project.status() == wanted
+}
+
+// Returns a page of the projects that the caller may see and the filter keeps, oldest first, each
+// with its id.
 pub fn State.projects_for(
   self,
   caller: SignedIn<Text>,
-  status: Status?,
+  filter: Filter,
   from: Str,
   limit: Int,
 ) -> store.Page<(Text, Project)> {
   claim every (id, project) in result.items {
     identical(@projects.row(id), some(project))
       and @is_involved(caller.id, caller.role, project)
-      and (status is none or status == project.status())
+      and filter.asks_for(project)
   }
 
   @projects.all().page(from, limit, (id, project) => {
     // A proof doesn't know which rows are on which page, so this says that none is passed over.
     claim (result is not none)
-      == (@is_involved(caller.id, caller.role, project)
-        and (status is none or status == project.status()))
+      == (@is_involved(caller.id, caller.role, project) and filter.asks_for(project))
 
-    is_wanted = status is none or status == project.status()
+    is_wanted = filter.keeps(project)
     if is_wanted and @may_see(caller.id, caller.role, project) { some((id, project)) } else { none }
   })
 }

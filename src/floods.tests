@@ -42,7 +42,15 @@ test "whatever someone keeps changing, 3,000 are saved in a day, and nobody else
 
     by = if chore is :change_verdict | :reword_comment { rae } else { ann }
     var flood = Flood { chore, by, path }
-    for _ in 0..3_000 { expect flood.again() }
+    for done in 0..3_000 {
+      // Withdrawn projects count toward a teacher's 1,000, so those can't fill a day by themselves.
+      if chore is :register_or_withdraw {
+        flood.chore = if done < 1_100 { :toggle_flag } else { chore }
+      }
+
+      expect flood.again()
+    }
+
     expect not flood.again()
     expect register(bo, ["animals"]).status() == 201
 

@@ -170,7 +170,7 @@ fn Run.act(edit self, slot: Slot, action: Action) {
     :revise(plan) => @edit_project(slot.teacher, id, :upload(plan))
     :approve(panel, nth) => @review(id, panel, nth, :approve)
     :send_back(panel, nth) => @review(id, panel, nth, :send_back)
-    :withdraw_or_register(flags) => if @fair.find(id) is none {
+    :withdraw_or_register(flags) => if @fair.find(id)?.is_withdrawn != false {
       @register(slot, flags)
     } else {
       @edit_project(slot.teacher, id, :withdraw)
@@ -187,7 +187,8 @@ fn Run.act(edit self, slot: Slot, action: Action) {
 fn Run.check_lists(self) {
   for person in Person.all {
     visible = @fair.entries.filter(entry => @fair.can_see(person, entry))
-    expect read_all(@client(person), "/projects") == visible.map(shown)
+    expect read_all(@client(person), "/projects")
+      == visible.filter(entry => not entry.is_withdrawn).map(shown)
   }
 
   for panel in Panel.all {

@@ -20,9 +20,11 @@ pub data Entry {
   plan: Plan? = none,
   uploaded: Int = 0,
   rulings: Map<Panel, Ruling> = Map(),
+  is_withdrawn: Bool = false,
 }
 
 pub fn Entry.required(self) -> List<Panel> {
+  if @is_withdrawn { return [] }
   var panels = List<Panel>()
   if @flags.has(:people) { panels.push(:human_subjects) }
   if @flags.has(:animals) { panels.push(:animal_care) }
@@ -38,6 +40,7 @@ pub fn Entry.standing(self, panel: Panel) -> Text {
 }
 
 pub fn Entry.status(self) -> Text {
+  if @is_withdrawn { return "withdrawn" }
   standings = @required().map(panel => @standing(panel))
   if @plan is none { return "awaiting_protocol" }
   if standings.all(standing => standing == "approved") { return "cleared" }
@@ -71,6 +74,7 @@ pub type Edit = set_flags(Set<Flag>) | upload(Plan) | withdraw
 pub fn Fair.edit_entry(edit self, by: Person, id: Str, change: Edit) -> Int {
   at = @entries.find_where(entry => entry.id == id and @can_see(by, entry)) else return 404
   if by != @entries[at].teacher { return 403 }
+  if @entries[at].is_withdrawn { return 409 }
   @changes += 1
   match change {
     :set_flags(flags) => @entries[at].flags = flags
@@ -78,7 +82,7 @@ pub fn Fair.edit_entry(edit self, by: Person, id: Str, change: Edit) -> Int {
       @entries[at] = Entry { ..@entries[at], plan, uploaded: @changes, rulings: Map() }
     }
     :withdraw => {
-      @entries.remove(at)
+      @entries[at].is_withdrawn = true
       return 204
     }
   }
@@ -100,14 +104,13 @@ pub fn Fair.decide(edit self, by: Person, id: Str, panel: Panel, vote: Vote, pla
 // Who is mailed as one project goes from how it was in `earlier` to how it is here, once for each
 // mail.
 pub fn Fair.mailed_since(self, earlier: Fair, id: Str) -> List<Person> {
-  either = @find(id) else earlier.find(id) else return []
-  absent = Entry { id, teacher: either.teacher, flags: Set() }
-  (was, now) = (earlier.find(id) else absent, @find(id) else absent)
+  now = @find(id) else return []
+  was = earlier.find(id) else Entry { id, teacher: now.teacher, flags: Set() }
   panels = Panel.all.filter(panel => {
     was.standing(panel) != now.standing(panel)
       or (was.plan != now.plan and now.required().has(panel))
   })
 
   if panels.is_empty() { return [] }
-  panels.flat_map(panel => @reviewers(panel)) + [either.teacher]
+  panels.flat_map(panel => @reviewers(panel)) + [now.teacher]
 }

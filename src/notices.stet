@@ -13,11 +13,11 @@ import ./state { State, database }
 // ## Who is told
 
 // Whether a change to a project alters what it needs from this board. `was` is none for a new
-// project, and `now` for one that's withdrawn.
-fn concerns(board: Board, was: Project?, now: Project?) -> Bool {
+// project.
+fn concerns(board: Board, was: Project?, now: Project) -> Bool {
   claim if is_required(board, was) != is_required(board, now) { result }
   claim if is_needed(board, was) != is_needed(board, now) { result }
-  claim if is_required(board, now) and was?.protocol?.file.sha256 != now?.protocol?.file.sha256 {
+  claim if is_required(board, now) and was?.protocol?.file.sha256 != now.protocol?.file.sha256 {
     result
   }
 
@@ -27,26 +27,26 @@ fn concerns(board: Board, was: Project?, now: Project?) -> Bool {
   claim if is_required(board, was) == is_required(board, now)
       and is_needed(board, was) == is_needed(board, now)
       and is_sent_back(board, was) == is_sent_back(board, now)
-      and was?.protocol?.file.sha256 == now?.protocol?.file.sha256 {
+      and was?.protocol?.file.sha256 == now.protocol?.file.sha256 {
     not result
   }
 
   earlier = was?.standing(board) else :not_required
-  later = now?.standing(board) else :not_required
-  is_revised = was?.protocol?.file.sha256 != now?.protocol?.file.sha256
+  later = now.standing(board)
+  is_revised = was?.protocol?.file.sha256 != now.protocol?.file.sha256
   earlier != later or (is_revised and later is not :not_required)
 }
 
 spec fn is_required(board: Board, project: Project?) -> Bool {
-  project is some(found) and hazards.requires(found.flags, board)
+  project is some(found) and found.needs(board)
 }
 
 spec fn is_needed(board: Board, project: Project?) -> Bool {
-  project is some(found) and hazards.requires(found.flags, board) and not found.has_approval(board)
+  project is some(found) and found.needs(board) and not found.has_approval(board)
 }
 
 spec fn is_sent_back(board: Board, project: Project?) -> Bool {
-  project is some(found) and hazards.requires(found.flags, board) and found.has_send_back(board)
+  project is some(found) and found.needs(board) and found.has_send_back(board)
 }
 
 table Event     | sentence: Str {
@@ -58,11 +58,11 @@ table Event     | sentence: Str {
   withdrawn     | "The project was withdrawn."
 }
 
-fn event_between(was: Project?, now: Project?) -> Event {
+fn event_between(was: Project?, now: Project) -> Event {
   earlier = was else return :registered
-  later = now else return :withdrawn
-  if earlier.flags != later.flags { return :flags_changed }
-  if earlier.protocol == later.protocol { return :decided }
+  if now.is_withdrawn { return :withdrawn }
+  if earlier.flags != now.flags { return :flags_changed }
+  if earlier.protocol == now.protocol { return :decided }
   if earlier.protocol is none { :uploaded } else { :revised }
 }
 
@@ -79,22 +79,15 @@ Notices is jobs.Queue {
 
 // Whether a change has to be mailed to this person, as a reviewer on `board`, or if that's none, as
 // the project's teacher.
-spec fn is_owed(
-  state: State,
-  was: Project?,
-  now: Project?,
-  person_id: Text,
-  board: Board?,
-) -> Bool {
+spec fn is_owed(state: State, was: Project?, now: Project, person_id: Text, board: Board?) -> Bool {
   match board {
     some(own) => concerns(own, was, now) and state.sits_on(own, person_id)
-    none => (now else was)?.teacher_id == person_id
-      and any other: Board { concerns(other, was, now) }
+    none => now.teacher_id == person_id and any other: Board { concerns(other, was, now) }
   }
 }
 
 // Returns each person who's owed a notice, with the board that it's about.
-fn recipients(state: State, was: Project?, now: Project?) -> List<(Text, Board?)> {
+fn recipients(state: State, was: Project?, now: Project) -> List<(Text, Board?)> {
   claim every (person_id, board) in result { is_owed(state, was, now, person_id, board) }
   claim every person_id: Text {
     if is_owed(state, was, now, person_id, none) { result.has((person_id, none)) }
@@ -108,18 +101,12 @@ fn recipients(state: State, was: Project?, now: Project?) -> List<(Text, Board?)
 
   if not Board.all.any(board => concerns(board, was, now)) { return [] }
 
-  project = now else was else panic("a change that concerns a board has a project")
-  var found: List<(Text, Board?)> = [(project.teacher_id, none)]
+  var found: List<(Text, Board?)> = [(now.teacher_id, none)]
   for board in Board.all { found.append(reviewers_told(state, was, now, board)) }
   found
 }
 
-fn reviewers_told(
-  state: State,
-  was: Project?,
-  now: Project?,
-  board: Board,
-) -> List<(Text, Board?)> {
+fn reviewers_told(state: State, was: Project?, now: Project, board: Board) -> List<(Text, Board?)> {
   claim every (person_id, own) in result { is_owed(state, was, now, person_id, own) }
   claim every person_id: Text {
     if is_owed(state, was, now, person_id, board) { result.has((person_id, some(board))) }
@@ -130,11 +117,11 @@ fn reviewers_told(
 }
 
 // Queues a notice for each reviewer whom the change concerns, and for the teacher.
-pub fn queue(state: State, edit tx: Tx, id: Str, was: Project?, now: Project?) {
+pub fn queue(state: State, edit tx: Tx, id: Str, was: Project?, now: Project) {
   claim before add_job(_, owner, notice) {
     notice.project_id == id
       and is_owed(state, was, now, notice.recipient_id, notice.board)
-      and (now else was)?.teacher_id == owner
+      and now.teacher_id == owner
   }
 
   claim every (person_id, board) in recipients(state, was, now) {
@@ -145,17 +132,16 @@ pub fn queue(state: State, edit tx: Tx, id: Str, was: Project?, now: Project?) {
 
   // A project's title is never mailed to someone who couldn't see it, either before or after.
   claim before add_job(_, _, notice) {
-    notice.recipient_id == (now else was)?.teacher_id or any board: Board {
+    notice.recipient_id == now.teacher_id or any board: Board {
       state.sits_on(board, notice.recipient_id)
         and (is_required(board, was) or is_required(board, now))
     }
   }
 
-  project = now else was else panic("a project that changed was there before or after")
   event = event_between(was, now)
   for (recipient_id, board) in recipients(state, was, now) {
-    notice = Notice { recipient_id, board, project_id: id, title: project.title, event }
-    add_job(edit tx, project.teacher_id, notice)
+    notice = Notice { recipient_id, board, project_id: id, title: now.title, event }
+    add_job(edit tx, now.teacher_id, notice)
   }
 }
 
@@ -231,7 +217,9 @@ fn for_reviewer(board: Board, project: Project?) -> (Text, Text) {
 }
 
 fn for_teacher(found: Project?) -> (Text, Text) {
+  // An earlier release deleted a project that was withdrawn, and may have left its notices queued.
   project = found else return ("withdrawn", "")
+  if project.is_withdrawn { return ("withdrawn", "") }
   var details = ""
   for board in Board.all {
     details.add("- {board.title}: {standing_words(project.standing(board))}\n")
@@ -256,4 +244,5 @@ table status_words(status: Status) -> Str {
   :in_review         => "in review"
   :sent_back         => "sent back"
   :cleared           => "cleared"
+  :withdrawn         => "withdrawn"
 }

@@ -196,7 +196,7 @@ test "whichever mail is held up, each person's last one says where the project s
 
     wait(2m)
     shown = ann.get(path)
-    (status, standing) = if shown.status() == 404 {
+    (status, standing) = if shown.text_at("status") == "withdrawn" {
       (Text("withdrawn"), Text("not_required"))
     } else {
       last = shown.int_at("reviews.size") - 1

@@ -34,6 +34,7 @@ pub type Project {
   pub readonly flags: Set<Hazard>,
   pub readonly protocol: Protocol? = none,
   pub readonly decisions: Map<Board, Decision> = Map(),  // each board's latest
+  pub readonly is_withdrawn: Bool = false,
 }
 
 pub Project is store.Row
@@ -41,7 +42,7 @@ pub Project is Equal
 
 pub fn Project.new(teacher_id: Str, title: Name, student: Name, flags: Set<Hazard>) -> Project {
   claim result.teacher_id == teacher_id and result.flags == flags
-  claim result.protocol is none and result.decisions.is_empty()
+  claim result.protocol is none and result.decisions.is_empty() and not result.is_withdrawn
 
   Project { teacher_id, title, student, flags }
 }
@@ -53,10 +54,15 @@ pub type Standing = not_required | awaiting_protocol | pending | sent_back | app
 pub Standing is Json
 
 // Where it stands with all of them.
-pub type Status = awaiting_protocol | in_review | sent_back | cleared
+pub type Status = awaiting_protocol | in_review | sent_back | cleared | withdrawn
 pub Status is Json
 
-// What the claims mean by "this board has given this verdict on the current file".
+// What the claims mean by "this board has to sign off".
+pub spec fn Project.needs(self, board: Board) -> Bool {
+  not @is_withdrawn and hazards.requires(@flags, board)
+}
+
+// And by "this board has given this verdict on the current file".
 spec fn Project.has_verdict(self, board: Board, verdict: Verdict) -> Bool {
   @protocol is some(current)
     and @decisions.get(board) is some(decision)
@@ -70,13 +76,12 @@ pub spec fn Project.has_send_back(self, board: Board) -> Bool { @has_verdict(boa
 
 // And by "this board has a file to judge".
 pub spec fn Project.waits_for(self, board: Board) -> Bool {
-  hazards.requires(@flags, board)
-    and @protocol is not none
-    and not @has_approval(board)
-    and not @has_send_back(board)
+  @needs(board) and @protocol is not none and not @has_approval(board) and not @has_send_back(board)
 }
 
-pub fn Project.requires(self, board: Board) -> Bool { hazards.requires(@flags, board) }
+pub fn Project.requires(self, board: Board) -> Bool {
+  not @is_withdrawn and hazards.requires(@flags, board)
+}
 
 pub fn Project.is_current(self, sha256: Str) -> Bool {
   @protocol is some(current) and current.file.sha256 == sha256
@@ -91,10 +96,10 @@ pub fn Project.decision_in_force(self, board: Board) -> Decision? {
 }
 
 pub fn Project.standing(self, board: Board) -> Standing {
-  claim (result is :approved) == (hazards.requires(@flags, board) and @has_approval(board))
-  claim (result is :sent_back) == (hazards.requires(@flags, board) and @has_send_back(board))
+  claim (result is :approved) == (@needs(board) and @has_approval(board))
+  claim (result is :sent_back) == (@needs(board) and @has_send_back(board))
   claim (result is :pending) == @waits_for(board)
-  claim (result is :not_required) == not hazards.requires(@flags, board)
+  claim (result is :not_required) == not @needs(board)
 
   if not @requires(board) { return :not_required }
   if @protocol is none { return :awaiting_protocol }
@@ -107,7 +112,7 @@ pub fn Project.standing(self, board: Board) -> Standing {
 
 pub fn Project.status(self) -> Status {
   claim (result is :cleared)
-    == (@protocol is not none and every board: Board {
+    == (not @is_withdrawn and @protocol is not none and every board: Board {
       if hazards.requires(@flags, board) { @has_approval(board) }
     })
 
@@ -118,10 +123,11 @@ pub fn Project.status(self) -> Status {
     }
   }
 
-  claim (result is :awaiting_protocol) == (@protocol is none)
-  claim (result is :sent_back)
-    == any board: Board { hazards.requires(@flags, board) and @has_send_back(board) }
+  claim (result is :withdrawn) == @is_withdrawn
+  claim (result is :awaiting_protocol) == (not @is_withdrawn and @protocol is none)
+  claim (result is :sent_back) == any board: Board { @needs(board) and @has_send_back(board) }
 
+  if @is_withdrawn { return :withdrawn }
   if @protocol is none { return :awaiting_protocol }
   if Board.all.any(board => @standing(board) is :sent_back) { return :sent_back }
   if Board.all.any(board => @standing(board) is :pending) { return :in_review }
@@ -161,6 +167,12 @@ pub fn Project.upload(edit self, file: File, now: Moment) {
   for board in Board.all {
     if edit @decisions.get(board) is some(decision) { decision.is_revoked = true }
   }
+}
+
+pub fn Project.withdraw(edit self) {
+  claim identical(self, Project { ..old self, is_withdrawn: true })
+
+  @is_withdrawn = true
 }
 
 pub type Refusal = own_project | not_required | not_current | already_sent_back
@@ -208,7 +220,7 @@ pub fn Project.decide(edit self, board: Board, decision: Decision) {
     fails
   } else {
     succeeds
-      == (hazards.requires(@flags, board)
+      == (@needs(board)
         and @protocol?.file.sha256 == decision.sha256
         and decision.reviewer_id != @teacher_id)
   }

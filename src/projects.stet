@@ -4,7 +4,7 @@ import server/http { Created, Reply, Request, Response, SignedIn }
 import server/verbs { Verbs }
 import ./hazards { Hazard }
 import ./project { Name, Project, Status }
-import ./state { database }
+import ./state { Filter, database }
 import ./views { Page, PageSize, ProjectView }
 
 pub fn add_routes(edit router: http.Router<Text>) {
@@ -18,9 +18,10 @@ pub fn add_routes(edit router: http.Router<Text>) {
 data Wanted is http.Query { status: Status?, from: Text = "", limit: PageSize = 50 }
 
 fn list(caller: SignedIn<Text>, request: Request, wanted: Wanted) -> Page<ProjectView> {
+  filter = Filter { status: wanted.status }
   database.read(
     request,
-    state => views.of_page(state.projects_for(caller, wanted.status, wanted.from, wanted.limit)),
+    state => views.of_page(state.projects_for(caller, filter, wanted.from, wanted.limit)),
   )
 }
 
@@ -53,8 +54,9 @@ fn set_hazards(caller: SignedIn<Text>, request: Request, id: Str, new: NewHazard
 
 fn withdraw(caller: SignedIn<Text>, request: Request, id: Str) -> Response {
   database.write(request, caller, (state, tx) => {
-    _ = state.own_project(caller, tx, id)
-    state.remove_project(id)
+    var project = state.own_project(caller, tx, id)
+    project.withdraw()
+    state.save_project(id, project)
     http.empty(204)
   })
 }

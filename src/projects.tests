@@ -1,7 +1,7 @@
 import json
-import server/scenarios { anonymous, becomes_true, count_files_containing }
+import server/scenarios { anonymous, wait }
 import ./helpers {
-  decide, join, new_project, organizer, register, reviewer, set_flags, upload, with_server,
+  decide, join, new_project, organizer, pdf, register, reviewer, set_flags, upload, with_server,
 }
 
 with scenarios
@@ -96,20 +96,45 @@ test "the organizer lists the projects that are cleared for judging day" {
   })
 }
 
-test "its teacher withdraws a project, which leaves the queues and frees its file" {
+test "its teacher withdraws a project, which leaves the queues and the list, and keeps its file" {
   with_server(() => {
     (ann, rae) = (join("ann"), reviewer("rae", "animal_care"))
     path = new_project(ann, ["animals"])
-    _ = upload(ann, path, "maze plan")
+    url = upload(ann, path, "maze plan").text_at("protocol.url")
     live = rae.stream("/boards/animal_care/events")
     expect live.read_for(200ms).size == 1
 
     expect rae.delete(path).status() == 403
     expect ann.delete(path).status() == 204
-    expect ann.get(path).status() == 404
+    expect ann.get(path).text_at("status") == "withdrawn"
+    expect rae.get(path).status() == 404
     expect live.read_for(200ms).size == 1
     expect rae.get("/boards/animal_care/queue").int_at("items.size") == 0
     live.close()
-    expect becomes_true(5m, () => count_files_containing("maze plan") == 0)
+    expect ann.get("/projects").int_at("items.size") == 0
+    expect ann.get("/projects?status=withdrawn").json_at("items.0") == ann.get(path).body
+    wait(5m)
+    expect ann.get(url).body == pdf("maze plan")
+  })
+}
+
+test "a withdrawn project refuses every change, even one that would leave it as it is" {
+  with_server(() => {
+    ann = join("ann")
+    path = new_project(ann, [])
+    expect upload(ann, path, "one").text_at("status") == "cleared"
+    expect ann.delete(path).status() == 204
+    for refused in [
+      upload(ann, path, "one"),
+      upload(ann, path, "two"),
+      set_flags(ann, path, []),
+      set_flags(ann, path, ["people"]),
+      ann.delete(path),
+    ] {
+      expect refused.status() == 409 and refused.text_at("error") == "withdrawn"
+    }
+
+    expect organizer().delete(path).status() == 403
+    expect organizer().get("/projects?status=cleared").int_at("items.size") == 0
   })
 }

@@ -65,7 +65,8 @@ pub State is saved_state.Stored {
   fn add_to_change(before: State, edit after: State, edit tx: Tx) {
     var changes = 0
     _ = after.projects.all_changes(before.projects, (id, was, now) => {
-      notices.queue(after, edit tx, id, was, now)
+      // The rules refuse a change that removes a project.
+      if now is some(project) { notices.queue(after, edit tx, id, was, project) }
       changes += 1
       true
     })
@@ -80,9 +81,19 @@ pub State is saved_state.Stored {
 
     by_teacher =
       projects.all_changes(before.projects, (_, was, now) => is_by_teacher(tx.user_id, was, now))
-    kept_by_teacher =
-      tx.keeps_rule("only its teacher changes a project's flags or file", by_teacher)
+    kept_by_teacher = tx.keeps_rule(
+      "only its teacher changes a project's flags or file, or withdraws it",
+      by_teacher,
+    )
     proved require kept_by_teacher
+
+    none_removed = projects.all_changes(before.projects, (_, _, now) => now is not none)
+    kept_none_removed = tx.keeps_rule("no project is ever removed", none_removed)
+    proved require kept_none_removed
+
+    is_final = projects.all_old_rows(before.projects, project => not project.is_withdrawn)
+    kept_is_final = tx.keeps_rule("a withdrawn project never changes", is_final)
+    proved require kept_is_final
 
     same_names = projects.all_changes(before.projects, (_, was, now) => {
       earlier = was else return true
@@ -149,7 +160,9 @@ pub State is saved_state.Stored {
 fn is_by_teacher(user_id: Str, was: Project?, now: Project?) -> Bool {
   earlier = was else return now?.teacher_id == user_id
   later = now else return earlier.teacher_id == user_id
-  is_same_plan = later.flags == earlier.flags and later.protocol == earlier.protocol
+  is_same_plan = later.flags == earlier.flags
+    and later.protocol == earlier.protocol
+    and later.is_withdrawn == earlier.is_withdrawn
   later.teacher_id == earlier.teacher_id and (is_same_plan or earlier.teacher_id == user_id)
 }
 
@@ -185,8 +198,6 @@ pub fn State.save_project(edit self, id: Str, project: Project) {
   // To the store, the same flags in another order would be a change.
   if was != project { @projects.put(id, project) }
 }
-
-pub fn State.remove_project(edit self, id: Str) { @projects.remove(id) }
 
 // A person's day begins with their first change, and ends early if the clock is set back past that.
 fn State.add_to_tally(edit self, person_id: Str, now: Moment, changes: Int) {

@@ -24,15 +24,22 @@ fn decided(board: Board, reviewer_id: Str, verdict: Verdict) -> Project {
   project
 }
 
+fn withdrawn() -> Project {
+  var project = project_of("ann")
+  project.withdraw()
+  project
+}
+
 fn approved(board: Board, reviewer_id: Str) -> Project { decided(board, reviewer_id, :approve) }
 
 // Returns whether the rules let `user_id` make this edit. Beforehand, Ann has the projects "p",
-// "approved" and "sent back", and Rae and Rob sit on the animal-care board.
+// "approved", "sent back" and "withdrawn", and Rae and Rob sit on the animal-care board.
 fn is_allowed(user_id: Str, make_edit: fn(edit State), role: Int = 0) -> Bool {
   var before = State {}
   before.projects.put("p", project_of("ann"))
   before.projects.put("approved", approved(:animal_care, "rae"))
   before.projects.put("sent back", decided(:animal_care, "rae", :send_back))
+  before.projects.put("withdrawn", withdrawn())
   for reviewer_id in ["rae", "rob"] { before.seat(:animal_care, reviewer_id) }
   var after = copy before, tx = saved_state.fake_tx(user_id, Moment.epoch(), role)
   make_edit(edit after)
@@ -40,7 +47,7 @@ fn is_allowed(user_id: Str, make_edit: fn(edit State), role: Int = 0) -> Bool {
   tx.broken_rule is none
 }
 
-test "only its teacher adds, changes or removes a project" {
+test "only its teacher adds, changes or withdraws a project" {
   user = each("ann", "bo")
   var unflagged = project_of("ann"), revised = project_of("ann")
   unflagged.set_flags(Set())
@@ -48,8 +55,16 @@ test "only its teacher adds, changes or removes a project" {
   expect is_allowed(user, state => state.projects.put("p", revised)) == (user == "ann")
   expect is_allowed(user, state => state.projects.put("q", project_of("ann"))) == (user == "ann")
   expect is_allowed(user, state => state.projects.put("p", unflagged)) == (user == "ann")
-  expect is_allowed(user, state => state.projects.remove("p")) == (user == "ann")
+  expect is_allowed(user, state => state.projects.put("p", withdrawn())) == (user == "ann")
   expect not is_allowed(user, state => state.projects.put("p", project_of("bo")))
+}
+
+test "not even its teacher removes a project, or changes one that's withdrawn" {
+  var revised = withdrawn()
+  revised.upload(fake_file("revised plan"), Moment.epoch())
+  expect not is_allowed("ann", state => state.projects.remove(each("p", "withdrawn")))
+  expect not is_allowed("ann", state => state.projects.put("withdrawn", revised))
+  expect not is_allowed("ann", state => state.projects.put("withdrawn", project_of("ann")))
 }
 
 test "not even its teacher gives a project another title or student" {
@@ -59,10 +74,10 @@ test "not even its teacher gives a project another title or student" {
     == (title == "Mazes" and student == "Sam")
 }
 
-test "a teacher has at most 1,000 projects" {
+test "a teacher has at most 1,000 projects, counting those that are withdrawn" {
   count = each(1_000, 1_001)
   is_saved = is_allowed("ann", state => {
-    for i in 3..count { state.projects.put("{i}", project_of("ann")) }
+    for i in 4..count { state.projects.put("{i}", project_of("ann")) }
   })
 
   expect is_saved == (count == 1_000)
@@ -111,7 +126,7 @@ test "a change can't alter a queue and leave its version as it was" {
   is_saved = is_allowed("ann", state => {
     match change {
       "join" => state.projects.put("q", revised)
-      "leave" => state.projects.remove("p")
+      "leave" => state.projects.put("p", withdrawn())
       else => state.projects.put("p", revised)
     }
 
@@ -129,9 +144,11 @@ SavedNotices is jobs.Queue { name = "notices" }
 test "a change to several projects queues the notices of each" {
   var before = State {}, tx = saved_state.fake_tx("ann", Moment.epoch())
   for reviewer_id in ["rae", "rob"] { before.seat(:animal_care, reviewer_id) }
-  before.projects.put("mice", Project("ann", "Mice", "Sam", Set.of([:animals])))
+  var mice = Project("ann", "Mice", "Sam", Set.of([:animals]))
+  before.projects.put("mice", mice)
   var after = copy before
-  after.projects.remove("mice")
+  mice.withdraw()
+  after.projects.put("mice", mice)
   after.projects.put("fish", Project("ann", "Fish", "Sam", Set.of([:animals, :people])))
   after.projects.put("kites", Project("ann", "Kites", "Sam", Set()))
   saved_state.run_rules(before, after, edit tx)

@@ -69,9 +69,7 @@ fn of_review(project: Project, board: Board) -> ReviewView {
 pub fn of_project(id: Str, project: Project) -> ProjectView {
   claim result.id == id and result.status == project.status()
   claim every hazard: Hazard { result.hazards.has(hazard) == project.flags.has(hazard) }
-  claim every board: Board {
-    result.required_boards.has(board) == hazards.requires(project.flags, board)
-  }
+  claim every board: Board { result.required_boards.has(board) == project.needs(board) }
 
   claim result.protocol?.sha256 == project.protocol?.file.sha256
   claim result.reviews.map(review => review.board) == result.required_boards
