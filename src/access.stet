@@ -59,6 +59,18 @@ pub fn State.own_project(self, caller: SignedIn<Text>, tx: Tx, id: Str) -> Proje
   project
 }
 
+// Returns the file with this hash, if it's the project's current one or one that it had before.
+pub fn State.file_for(self, caller: SignedIn<Text>, id: Str, sha256: Str) -> File? {
+  claim succeeds == @shows(caller.id, caller.role, id)
+  claim if succeeds {
+    current = @projects.row(id)?.protocol?.file
+    result == if current?.sha256 == sha256 { current } else { @earlier_files.row((id, sha256)) }
+  }
+
+  project = @project_for(caller, id)
+  if project.is_current(sha256) { project.protocol?.file } else { @earlier_files.get((id, sha256)) }
+}
+
 // Which projects a list is asked for.
 pub data Filter { status: Status? }
 

@@ -23,6 +23,7 @@ test "whatever fails, a revision is saved whole, with its revocation and its mai
     expect saved.text_at("status") == if is_revised { "in_review" } else { "cleared" }
     expect ann.get(saved.text_at("protocol.url")).body
       == pdf(if is_revised { "two" } else { "one" })
+    expect ann.get("{path}/protocol/{hash_of("one")}").body == pdf("one")
     expect rae.get("/boards/animal_care/queue").int_at("items.size")
       == if is_revised { 1 } else { 0 }
 

@@ -3,7 +3,8 @@
 import json { Json }
 import server/scenarios { OpenStream, Reply, TestClient, checkpoint, kill, start, wait }
 import ./helpers {
-  address_of, decide, hash_of, id_of, join, organizer, register, set_flags, upload, with_server,
+  address_of, decide, hash_of, id_of, join, organizer, pdf, register, set_flags, upload,
+  with_server,
 }
 import ./model { Edit, Entry, Fair, Flag, Panel, Person, Plan, Vote }
 
@@ -216,6 +217,21 @@ fn Run.check_project(self, id: Str) {
     == @fair.entries.filter(entry => entry.status() == status).map(shown)
 }
 
+// Asks the project for each file, as each person.
+fn Run.check_files(self, id: Str) {
+  found = @fair.find(id)
+  for person in Person.all {
+    for plan in Plan.all {
+      reply = @client(person).get("/projects/{id}/protocol/{hash_of(plan.name)}")
+      if found is some(entry) and @fair.can_see(person, entry) and entry.plans.has(plan) {
+        expect reply.body == pdf(plan.name)
+      } else {
+        expect reply.status() == 404
+      }
+    }
+  }
+}
+
 // A repeat gets its first reply if it's from the project's teacher, or someone who may still see
 // it. The checks that follow show that it changes nothing.
 fn Run.check_repeats(self) {
@@ -250,6 +266,7 @@ fn Run.step(edit self, slot: Slot, action: Action) {
 
   @check_lists()
   @check_project(id)
+  @check_files(id)
 }
 
 // Bo is both a teacher and a reviewer, and only Ann sits on no board.

@@ -12,13 +12,15 @@ pub type Person = olga | ann | bo | rae | rob
 // `number` tells a ruling from a repeat of it.
 pub data Ruling { by: Person, vote: Vote, number: Int }
 
-// `uploaded` is the number of the change that made `plan` current.
+// `uploaded` is the number of the change that made `plan` current, and `plans` has every one that
+// has been.
 pub data Entry {
   id: Text,
   teacher: Person,
   flags: Set<Flag>,
   plan: Plan? = none,
   uploaded: Int = 0,
+  plans: Set<Plan> = Set(),
   rulings: Map<Panel, Ruling> = Map(),
   is_withdrawn: Bool = false,
 }
@@ -80,6 +82,7 @@ pub fn Fair.edit_entry(edit self, by: Person, id: Str, change: Edit) -> Int {
     :set_flags(flags) => @entries[at].flags = flags
     :upload(plan) => if @entries[at].plan != plan {
       @entries[at] = Entry { ..@entries[at], plan, uploaded: @changes, rulings: Map() }
+      @entries[at].plans.add(plan)
     }
     :withdraw => {
       @entries[at].is_withdrawn = true

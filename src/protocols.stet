@@ -28,7 +28,9 @@ fn upload(caller: SignedIn<Text>, edit out: http.Stream, id: Str, request: Reque
     (state, tx) => state.own_project(caller, tx, id).teacher_id,
     (state, tx, file, _) => {
       var project = state.own_project(caller, tx, id)
-      project.upload(file, tx.now)
+
+      // An earlier file's kept copy is used again, so that it counts once toward the quota.
+      project.upload(state.file_for(caller, id, file.sha256) else file, tx.now)
       state.save_project(id, project)
       http.json_of(200, views.of_project(id, project))
     },
@@ -40,9 +42,8 @@ fn upload(caller: SignedIn<Text>, edit out: http.Stream, id: Str, request: Reque
 fn download(caller: SignedIn<Text>, edit out: http.Stream, id: Str, sha256: Str, request: Request) {
   claim before attachments.send(_, _, file) { file.sha256 == sha256 }
 
-  project = database.read(request, state => state.project_for(caller, id))
-  file = error.found(project.protocol).file
-  if file.sha256 != sha256 { fail error.not_found("that isn't the current protocol") }
+  file = error.found(database.read(request, state => state.file_for(caller, id, sha256)))
+  if file.sha256 != sha256 { panic("a file is kept under its own hash") }
 
   attachments.send(
     request,

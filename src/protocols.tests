@@ -1,9 +1,9 @@
-import server/scenarios { becomes_true, count_files_containing, wait }
+import server/scenarios { count_files_containing, wait }
 import ./helpers { hash_of, join, new_project, organizer, pdf, with_server }
 
 with scenarios
 
-test "a protocol is downloaded by its hash, until a revision replaces it" {
+test "a protocol is downloaded by its hash, even after a revision replaces it" {
   with_server(() => {
     ann = join("ann")
     path = new_project(ann, ["people"])
@@ -16,8 +16,38 @@ test "a protocol is downloaded by its hash, until a revision replaces it" {
 
     second = helpers.upload(ann, path, "second plan")
     expect ann.get(second.text_at("protocol.url")).body == pdf("second plan")
-    expect ann.get(first.text_at("protocol.url")).status() == 404
-    expect becomes_true(5m, () => count_files_containing("first plan") == 0)
+    wait(5m)
+    expect ann.get(first.text_at("protocol.url")).body == pdf("first plan")
+  })
+}
+
+test "going back and forth between two files keeps one copy of each" {
+  with_server(() => {
+    ann = join("ann")
+    path = new_project(ann, ["people"])
+    for _ in 0..3 {
+      for text in ["first plan", "second plan"] {
+        expect helpers.upload(ann, path, text).text_at("protocol.sha256") == hash_of(text)
+      }
+    }
+
+    wait(5m)
+    for text in ["first plan", "second plan"] {
+      expect count_files_containing(text) == 1
+      expect ann.get("{path}/protocol/{hash_of(text)}").body == pdf(text)
+    }
+  })
+}
+
+test "a project serves no other project's files, even if they have the same teacher" {
+  with_server(() => {
+    ann = join("ann")
+    (mice, fish) = (new_project(ann, []), new_project(ann, []))
+    _ = helpers.upload(ann, mice, "mice")
+    for text in ["earlier", "current"] { _ = helpers.upload(ann, fish, text) }
+    for text in ["earlier", "current", "never sent"] {
+      expect ann.get("{mice}/protocol/{hash_of(text)}").status() == 404
+    }
   })
 }
 

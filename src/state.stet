@@ -2,6 +2,7 @@
 part access, privacy
 
 import error
+import server/attachments { File }
 import server/http { SignedIn }
 import server/saved_state { Tx }
 import server/store
@@ -46,6 +47,8 @@ data Tally { since: Moment, changes: Int = 0 }
 
 pub type State {
   projects: Projects = store.Table(),
+  // each file that a revision has replaced, by the project's id and the file's hash
+  earlier_files: store.Table<(Text, Text), File> = store.Table(),
   // by the board's name and the reviewer's id
   seats: store.Table<(Text, Text), Seat> = store.Table(),
   queue_versions: store.Table<Text, Int> = store.Table(),  // by the board's name
@@ -77,7 +80,7 @@ pub State is saved_state.Stored {
 
   fn rules(before: State, after: State, edit tx: Tx) {
     // A new table won't compile until it's listed here.
-    State { projects, seats, queue_versions: _, tallies } = after
+    State { projects, earlier_files, seats, queue_versions: _, tallies } = after
 
     by_teacher =
       projects.all_changes(before.projects, (_, was, now) => is_by_teacher(tx.user_id, was, now))
@@ -94,6 +97,22 @@ pub State is saved_state.Stored {
     is_final = projects.all_old_rows(before.projects, project => not project.is_withdrawn)
     kept_is_final = tx.keeps_rule("a withdrawn project never changes", is_final)
     proved require kept_is_final
+
+    files_stay = projects.all_changes(before.projects, (id, was, now) => {
+      file = was?.protocol?.file else return true
+      now?.protocol?.file == file or earlier_files.has((id, file.sha256))
+    }) and earlier_files.all_old_rows(before.earlier_files, _ => false)
+
+    kept_files_stay = tx.keeps_rule("a project keeps every file that it has had", files_stay)
+    proved require kept_files_stay
+
+    own_files = earlier_files.all_changes(before.earlier_files, (key, _, now) => {
+      file = now else return true
+      file.sha256 == key.1 and before.projects.get(key.0)?.protocol?.file == file
+    })
+
+    kept_own_files = tx.keeps_rule("a project keeps only files that it has had", own_files)
+    proved require kept_own_files
 
     same_names = projects.all_changes(before.projects, (_, was, now) => {
       earlier = was else return true
@@ -196,7 +215,14 @@ pub fn State.save_project(edit self, id: Str, project: Project) {
   was = @projects.get(id) else panic("only a project that was found is saved")
 
   // To the store, the same flags in another order would be a change.
-  if was != project { @projects.put(id, project) }
+  if was == project { return }
+
+  @projects.put(id, project)
+  if was.protocol?.file is some(file)
+      and not project.is_current(file.sha256)
+      and not @earlier_files.has((id, file.sha256)) {
+    @earlier_files.insert((id, file.sha256), file)
+  }
 }
 
 // A person's day begins with their first change, and ends early if the clock is set back past that.

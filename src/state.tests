@@ -40,6 +40,7 @@ fn is_allowed(user_id: Str, make_edit: fn(edit State), role: Int = 0) -> Bool {
   before.projects.put("approved", approved(:animal_care, "rae"))
   before.projects.put("sent back", decided(:animal_care, "rae", :send_back))
   before.projects.put("withdrawn", withdrawn())
+  before.earlier_files.put(("p", fake_file("draft").sha256), fake_file("draft"))
   for reviewer_id in ["rae", "rob"] { before.seat(:animal_care, reviewer_id) }
   var after = copy before, tx = saved_state.fake_tx(user_id, Moment.epoch(), role)
   make_edit(edit after)
@@ -52,7 +53,7 @@ test "only its teacher adds, changes or withdraws a project" {
   var unflagged = project_of("ann"), revised = project_of("ann")
   unflagged.set_flags(Set())
   revised.upload(fake_file("revised plan"), Moment.epoch())
-  expect is_allowed(user, state => state.projects.put("p", revised)) == (user == "ann")
+  expect is_allowed(user, state => state.save_project("p", revised)) == (user == "ann")
   expect is_allowed(user, state => state.projects.put("q", project_of("ann"))) == (user == "ann")
   expect is_allowed(user, state => state.projects.put("p", unflagged)) == (user == "ann")
   expect is_allowed(user, state => state.projects.put("p", withdrawn())) == (user == "ann")
@@ -63,13 +64,25 @@ test "not even its teacher removes a project, or changes one that's withdrawn" {
   var revised = withdrawn()
   revised.upload(fake_file("revised plan"), Moment.epoch())
   expect not is_allowed("ann", state => state.projects.remove(each("p", "withdrawn")))
-  expect not is_allowed("ann", state => state.projects.put("withdrawn", revised))
+  expect not is_allowed("ann", state => state.save_project("withdrawn", revised))
   expect not is_allowed("ann", state => state.projects.put("withdrawn", project_of("ann")))
+}
+
+test "a project's files are never lost or swapped, and it gains none that it didn't have" {
+  var revised = project_of("ann")
+  revised.upload(fake_file("revised plan"), Moment.epoch())
+  expect not is_allowed("ann", state => state.projects.put("p", revised))
+
+  (draft, other) = (fake_file("draft"), fake_file("other"))
+  expect not is_allowed("ann", state => state.earlier_files.remove(("p", draft.sha256)))
+  expect not is_allowed("ann", state => state.earlier_files.put(("p", draft.sha256), other))
+  expect not is_allowed("ann", state => state.earlier_files.put(("p", other.sha256), other))
 }
 
 test "not even its teacher gives a project another title or student" {
   (title, student) = (each("Mazes", "Rockets"), each("Sam", "Pat"))
-  renamed = Project("ann", title, student, Set())
+  var renamed = Project("ann", title, student, Set())
+  renamed.upload(fake_file("plan"), Moment.epoch())
   expect is_allowed("ann", state => state.projects.put("p", renamed))
     == (title == "Mazes" and student == "Sam")
 }
@@ -101,7 +114,7 @@ test "only a board's reviewers decide for it, each in their own name" {
 test "a teacher ends a decision only by replacing its file" {
   var revised = approved(:animal_care, "rae")
   revised.upload(fake_file("revised plan"), Moment.epoch())
-  expect is_allowed("ann", state => state.projects.put("approved", revised))
+  expect is_allowed("ann", state => state.save_project("approved", revised))
   expect not is_allowed("ann", state => state.projects.put("approved", project_of("ann")))
 }
 
@@ -113,7 +126,7 @@ test "only its author or a revision lifts a send-back, and any reviewer replaces
 
   var revised = decided(:animal_care, "rae", :send_back)
   revised.upload(fake_file("revised plan"), Moment.epoch())
-  expect is_allowed("ann", state => state.projects.put("sent back", revised))
+  expect is_allowed("ann", state => state.save_project("sent back", revised))
 }
 
 test "a change can't alter a queue and leave its version as it was" {
@@ -127,7 +140,7 @@ test "a change can't alter a queue and leave its version as it was" {
     match change {
       "join" => state.projects.put("q", revised)
       "leave" => state.projects.put("p", withdrawn())
-      else => state.projects.put("p", revised)
+      else => state.save_project("p", revised)
     }
 
     if is_canceled { state.queue_versions.put("animal_care", -1) }
