@@ -71,6 +71,23 @@ pub fn State.file_for(self, caller: SignedIn<Text>, id: Str, sha256: Str) -> Fil
   if project.is_current(sha256) { project.protocol?.file } else { @earlier_files.get((id, sha256)) }
 }
 
+// Returns a page of the project's history, oldest first, with each entry's number.
+pub fn State.history_for(
+  self,
+  caller: SignedIn<Text>,
+  id: Str,
+  from: Str,
+  limit: Int,
+) -> store.Page<(Int, Entry)> {
+  claim succeeds == @shows(caller.id, caller.role, id)
+  claim if succeeds {
+    every (number, entry) in result.items { identical(@history.row((id, number)), some(entry)) }
+  }
+
+  _ = @project_for(caller, id)
+  @history.all().under(id).page(from, limit, (key, entry) => (key.1, entry))
+}
+
 // Which projects a list is asked for.
 pub data Filter { status: Status? }
 

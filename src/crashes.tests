@@ -4,7 +4,7 @@ import ./helpers { decide, hash_of, join, new_project, pdf, reviewer, upload, wi
 
 with scenarios
 
-test "whatever fails, a revision is saved whole, with its revocation and its mail, or not at all" {
+test "whatever fails, a revision is saved whole, with its revocation, entry and mail, or not at all" {
   set_time_limit(120s)
   with_server(() => {
     (ann, rae) = (join("ann"), reviewer("rae", "animal_care"))
@@ -24,6 +24,7 @@ test "whatever fails, a revision is saved whole, with its revocation and its mai
     expect ann.get(saved.text_at("protocol.url")).body
       == pdf(if is_revised { "two" } else { "one" })
     expect ann.get("{path}/protocol/{hash_of("one")}").body == pdf("one")
+    expect ann.get("{path}/history").int_at("items.size") == if is_revised { 4 } else { 3 }
     expect rae.get("/boards/animal_care/queue").int_at("items.size")
       == if is_revised { 1 } else { 0 }
 

@@ -6,7 +6,7 @@ import ./helpers {
   address_of, decide, hash_of, id_of, join, organizer, pdf, register, set_flags, upload,
   with_server,
 }
-import ./model { Edit, Entry, Fair, Flag, Panel, Person, Plan, Vote }
+import ./model { Edit, Entry, Fair, Flag, Line, Panel, Person, Plan, Vote }
 
 with scenarios
 
@@ -24,12 +24,29 @@ data Shown is Json {
   reviews: List<ShownReview>,
 }
 
-data ShownPage is Json { items: List<Shown>, next: Text? }
+data ShownLine is Json {
+  number: Int,
+  by_id: Text,
+  by: Text,
+  kind: Text,
+  hazards: List<Text>,
+  sha256: Text?,
+  status: Text,
+  board: Text?,
+  verdict: Text?,
+}
+
+data ShownPage<T> { items: List<T>, next: Text? }
+ShownPage<T: Json> is Json
+
+fn names_of(flags: Set<Flag>) -> List<Text> {
+  Flag.all.filter(flag => flags.has(flag)).map(flag => Text(flag.name))
+}
 
 fn shown(entry: Entry) -> Shown {
   Shown {
     id: entry.id,
-    hazards: Flag.all.filter(flag => entry.flags.has(flag)).map(flag => Text(flag.name)),
+    hazards: names_of(entry.flags),
     required_boards: entry.required().map(panel => Text(panel.name)),
     protocol: entry.plan.map(plan => ShownFile { sha256: hash_of(plan.name) }),
     status: entry.status(),
@@ -39,10 +56,10 @@ fn shown(entry: Entry) -> Shown {
 }
 
 // Reads a list to its end, in pages so small that most lists need several.
-fn read_all(client: TestClient, path: Str, filter: Str = "") -> List<Shown> {
-  var items = List<Shown>(), from = ""
+fn read_all<T: Json + Copy + Owned>(client: TestClient, path: Str, filter: Str = "") -> List<T> {
+  var items = List<T>(), from = ""
   loop {
-    page = json.decode<ShownPage>(client.get("{path}?limit=2&from={from}&{filter}").body)
+    page = json.decode<ShownPage<T>>(client.get("{path}?limit=2&from={from}&{filter}").body)
     items.extend(page.items)
     from = page.next else return items
   }
@@ -91,7 +108,9 @@ fn Run.client(self, person: Person) -> TestClient { @clients[Int(person)] }
 fn Run.register(edit self, slot: Slot, flags: Set<Flag>) {
   id = register(@client(slot.teacher), flags.map(flag => flag.name)).text_at("id")
   @project_ids[Int(slot)] = id
-  @fair.entries.push(Entry { id, teacher: slot.teacher, flags })
+  var entry = Entry { id, teacher: slot.teacher, flags }
+  entry.note(slot.teacher, "registered")
+  @fair.entries.push(entry)
 }
 
 fn Run.send(self, by: Person, id: Str, write: Write, key: Str) -> Reply {
@@ -188,13 +207,13 @@ fn Run.act(edit self, slot: Slot, action: Action) {
 fn Run.check_lists(self) {
   for person in Person.all {
     visible = @fair.entries.filter(entry => @fair.can_see(person, entry))
-    expect read_all(@client(person), "/projects")
+    expect read_all<Shown>(@client(person), "/projects")
       == visible.filter(entry => not entry.is_withdrawn).map(shown)
   }
 
   for panel in Panel.all {
     for person in @fair.reviewers(panel) {
-      expect read_all(@client(person), "/boards/{panel.name}/queue")
+      expect read_all<Shown>(@client(person), "/boards/{panel.name}/queue")
         == @fair.queue(panel).map(shown)
     }
   }
@@ -213,8 +232,35 @@ fn Run.check_project(self, id: Str) {
   }
 
   status = found?.status() else "cleared"
-  expect read_all(@client(:olga), "/projects", "status={status}")
+  expect read_all<Shown>(@client(:olga), "/projects", "status={status}")
     == @fair.entries.filter(entry => entry.status() == status).map(shown)
+}
+
+fn Run.shown_line(self, number: Int, line: Line) -> ShownLine {
+  ShownLine {
+    number,
+    by_id: @person_ids[Int(line.by)],
+    by: address_of(line.by.name),
+    kind: line.kind,
+    hazards: names_of(line.flags),
+    sha256: line.plan.map(plan => hash_of(plan.name)),
+    status: line.status,
+    board: line.decided.map(((panel, _)) => Text(panel.name)),
+    verdict: line.decided.map(((_, vote)) => Text(vote.name)),
+  }
+}
+
+// Reads the project's history as each person.
+fn Run.check_history(self, id: Str) {
+  (found, path) = (@fair.find(id), "/projects/{id}/history")
+  for person in Person.all {
+    if found is some(entry) and @fair.can_see(person, entry) {
+      expect read_all<ShownLine>(@client(person), path)
+        == List.filled_by(entry.history.size, i => @shown_line(i + 1, entry.history[i]))
+    } else {
+      expect @client(person).get(path).status() == 404
+    }
+  }
 }
 
 // Asks the project for each file, as each person.
@@ -266,6 +312,7 @@ fn Run.step(edit self, slot: Slot, action: Action) {
 
   @check_lists()
   @check_project(id)
+  @check_history(id)
   @check_files(id)
 }
 

@@ -11,6 +11,7 @@ import server/http
 import server/mail
 import server/members
 import server/saved_state
+import server/saved_state_disk
 import ./accounts
 import ./boards
 import ./notices
@@ -62,7 +63,7 @@ pub fn main() {
   http_config.validate(host)
   _ = mail_relay()
   _ = settings.parsed("ORGANIZER_EMAIL", smtp.Address.parse_international, "an email address")
-  with saved_state.Store = database.open(store_options) {
+  with saved_state.Store = saved_state_disk.open(database, store_options) {
     members.add_admin_from_env("ORGANIZER_EMAIL", "ORGANIZER_PASSWORD", database, organizer_role)
 
     // Up to four cores serve requests. They share the store, and each has its own relay.

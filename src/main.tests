@@ -15,6 +15,7 @@ with scenarios
 fn set_up_teacher(name: Str) -> Customer {
   (teacher, spare) = (join(name), log_in(name))
   path = new_project(teacher, ["animals"])
+  _ = teacher.get("{path}/history")
   _ = teacher.get(upload(teacher, path, "by {name}").text_at("protocol.url"))
   _ = upload(teacher, new_project(teacher, ["people", "animals", "microbes"]), "waiting, by {name}")
   olga = organizer()

@@ -12,6 +12,16 @@ pub type Person = olga | ann | bo | rae | rob
 // `number` tells a ruling from a repeat of it.
 pub data Ruling { by: Person, vote: Vote, number: Int }
 
+// A line of a project's history. `decided` is only for a decision.
+pub data Line {
+  by: Person,
+  kind: Text,
+  flags: Set<Flag>,
+  plan: Plan?,
+  status: Text,
+  decided: (Panel, Vote)?,
+}
+
 // `uploaded` is the number of the change that made `plan` current, and `plans` has every one that
 // has been.
 pub data Entry {
@@ -23,6 +33,7 @@ pub data Entry {
   plans: Set<Plan> = Set(),
   rulings: Map<Panel, Ruling> = Map(),
   is_withdrawn: Bool = false,
+  history: List<Line> = [],
 }
 
 pub fn Entry.required(self) -> List<Panel> {
@@ -47,6 +58,11 @@ pub fn Entry.status(self) -> Text {
   if @plan is none { return "awaiting_protocol" }
   if standings.all(standing => standing == "approved") { return "cleared" }
   if standings.has("sent_back") { "sent_back" } else { "in_review" }
+}
+
+// Adds a line for the change that has just been made.
+pub fn Entry.note(edit self, by: Person, kind: Str, decided: (Panel, Vote)? = none) {
+  @history.push(Line { by, kind, flags: @flags, plan: @plan, status: @status(), decided })
 }
 
 // `entries` are in the order that they were registered.
@@ -79,13 +95,18 @@ pub fn Fair.edit_entry(edit self, by: Person, id: Str, change: Edit) -> Int {
   if @entries[at].is_withdrawn { return 409 }
   @changes += 1
   match change {
-    :set_flags(flags) => @entries[at].flags = flags
+    :set_flags(flags) => if @entries[at].flags != flags {
+      @entries[at].flags = flags
+      @entries[at].note(by, "flags_changed")
+    }
     :upload(plan) => if @entries[at].plan != plan {
       @entries[at] = Entry { ..@entries[at], plan, uploaded: @changes, rulings: Map() }
       @entries[at].plans.add(plan)
+      @entries[at].note(by, "uploaded")
     }
     :withdraw => {
       @entries[at].is_withdrawn = true
+      @entries[at].note(by, "withdrawn")
       return 204
     }
   }
@@ -101,6 +122,7 @@ pub fn Fair.decide(edit self, by: Person, id: Str, panel: Panel, vote: Vote, pla
   if entry.standing(panel) == "sent_back" and entry.rulings.get(panel)?.by != by { return 409 }
   @changes += 1
   @entries[at].rulings[panel] = Ruling { by, vote, number: @changes }
+  @entries[at].note(by, "decided", (panel, vote))
   200
 }
 

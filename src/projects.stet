@@ -5,11 +5,12 @@ import server/verbs { Verbs }
 import ./hazards { Hazard }
 import ./project { Name, Project, Status }
 import ./state { Filter, database }
-import ./views { Page, PageSize, ProjectView }
+import ./views { EntryView, Page, PageSize, Paging, ProjectView }
 
 pub fn add_routes(edit router: http.Router<Text>) {
   router.read("GET /projects", list)
   router.read("GET /projects/:id", show)
+  router.read("GET /projects/:id/history", list_history)
   router.write("POST /projects", create)
   router.write("PUT /projects/:id/hazards", set_hazards)
   router.write("DELETE /projects/:id", withdraw)
@@ -29,6 +30,18 @@ fn show(caller: SignedIn<Text>, request: Request, id: Str) -> ProjectView {
   database.read(request, state => views.of_project(id, state.project_for(caller, id)))
 }
 
+fn list_history(
+  caller: SignedIn<Text>,
+  request: Request,
+  id: Str,
+  paging: Paging,
+) -> Page<EntryView> {
+  database.read(
+    request,
+    state => views.of_history(state.history_for(caller, id, paging.from, paging.limit)),
+  )
+}
+
 // `hazards` has no default, so that a client can't skip a review by forgetting it.
 data NewProject is Json { title: Name, student: Name, hazards: List<Hazard> }
 
@@ -36,7 +49,7 @@ fn create(caller: SignedIn<Text>, request: Request, new: NewProject) -> Response
   database.write(request, caller, (state, tx) => {
     id = tx.new_id()
     project = Project(tx.user_id, new.title, new.student, Set.of(new.hazards))
-    state.add_project(id, project)
+    state.add_project(tx, id, project)
     Created(views.of_project(id, project)).respond()
   })
 }
@@ -47,7 +60,7 @@ fn set_hazards(caller: SignedIn<Text>, request: Request, id: Str, new: NewHazard
   database.write(request, caller, (state, tx) => {
     var project = state.own_project(caller, tx, id)
     project.set_flags(Set.of(new.hazards))
-    state.save_project(id, project)
+    state.save_project(tx, id, project, :flags_changed)
     http.json_of(200, views.of_project(id, project))
   })
 }
@@ -56,7 +69,7 @@ fn withdraw(caller: SignedIn<Text>, request: Request, id: Str) -> Response {
   database.write(request, caller, (state, tx) => {
     var project = state.own_project(caller, tx, id)
     project.withdraw()
-    state.save_project(id, project)
+    state.save_project(tx, id, project, :withdrawn)
     http.empty(204)
   })
 }

@@ -5,6 +5,7 @@ import server/http { Request, Response, SignedIn }
 import server/updates
 import server/verbs { Verbs }
 import ./hazards { Board }
+import ./history { Ruling }
 import ./project { Comment, Decision, Project, Refusal, Verdict }
 import ./state { database }
 import ./views { Page, Paging, ProjectView }
@@ -65,7 +66,8 @@ fn record_decision(
     }
 
     project.decide(board, decision) catch refusal { fail error_for(refusal) }
-    state.save_project(id, project)
+    ruling = Ruling { board, verdict: new.verdict, comment: new.comment }
+    state.save_project(tx, id, project, :decided(ruling))
     http.json_of(200, views.of_project(id, project))
   })
 }

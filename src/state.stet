@@ -7,6 +7,7 @@ import server/http { SignedIn }
 import server/saved_state { Tx }
 import server/store
 import ./hazards { Board, Hazard }
+import ./history { Act, Entry }
 import ./notices
 import ./project { Project, Status }
 
@@ -47,6 +48,8 @@ data Tally { since: Moment, changes: Int = 0 }
 
 pub type State {
   projects: Projects = store.Table(),
+  // by the project's id and the entry's number. It only grows, so it's kept out of memory.
+  history: store.Table<(Text, Int), Entry, store.OnDisk> = store.Table(),
   // each file that a revision has replaced, by the project's id and the file's hash
   earlier_files: store.Table<(Text, Text), File> = store.Table(),
   // by the board's name and the reviewer's id
@@ -66,21 +69,20 @@ pub State is saved_state.Stored {
 
   // The store calls this for every change, so no route or job can forget to.
   fn add_to_change(before: State, edit after: State, edit tx: Tx) {
-    var changes = 0
     _ = after.projects.all_changes(before.projects, (id, was, now) => {
       // The rules refuse a change that removes a project.
       if now is some(project) { notices.queue(after, edit tx, id, was, project) }
-      changes += 1
       true
     })
 
+    changes = after.history.size() - before.history.size()
     if changes > 0 { after.add_to_tally(tx.user_id, tx.now, changes) }
     after.wake_queues(before)
   }
 
   fn rules(before: State, after: State, edit tx: Tx) {
     // A new table won't compile until it's listed here.
-    State { projects, earlier_files, seats, queue_versions: _, tallies } = after
+    State { projects, history: entries, earlier_files, seats, queue_versions: _, tallies } = after
 
     by_teacher =
       projects.all_changes(before.projects, (_, was, now) => is_by_teacher(tx.user_id, was, now))
@@ -172,6 +174,31 @@ pub State is saved_state.Stored {
       within_day,
       message: "You have made too many changes. Try again tomorrow.",
     )
+
+    entries_stay = entries.all_old_rows(before.history, _ => false)
+    kept_entries_stay = tx.keeps_rule("no entry is ever altered or lost", entries_stay)
+    proved require kept_entries_stay
+
+    // A project has only one next number, so a change can't add two entries to its history.
+    entries_true = entries.all_changes(before.history, (key, _, now) => {
+      entry = now else return true
+      project = projects.get(key.0) else return false
+      key.1 == before.next_number(key.0)
+        and entry.by_id == tx.user_id
+        and entry.at == tx.now
+        and entry.is_true_of(before.projects.get(key.0), project)
+    })
+
+    kept_entries_true = tx.keeps_rule("a new entry is true, and comes next", entries_true)
+    proved require kept_entries_true
+
+    // Keep this one last, since most tests in state.tests break it, and look for an earlier one.
+    is_recorded = projects.all_changes(
+      before.projects,
+      (id, _, _) => entries.count_under(id) > before.history.count_under(id),
+    )
+    kept_is_recorded = tx.keeps_rule("each change to a project is in its history", is_recorded)
+    proved require kept_is_recorded
   }
 }
 
@@ -209,20 +236,43 @@ fn keeps_send_back(user_id: Str, board: Board, was: Project, now: Project) -> Bo
 
 // ## Projects
 
-pub fn State.add_project(edit self, id: Str, project: Project) { @projects.insert(id, project) }
+pub fn State.add_project(edit self, tx: Tx, id: Str, project: Project) {
+  @projects.insert(id, project)
+  @add_entry(tx, id, project, :registered)
+}
 
-pub fn State.save_project(edit self, id: Str, project: Project) {
+// Saves a project as `act` has left it, and records that in its history.
+pub fn State.save_project(edit self, tx: Tx, id: Str, project: Project, act: Act) {
   was = @projects.get(id) else panic("only a project that was found is saved")
 
   // To the store, the same flags in another order would be a change.
-  if was == project { return }
+  if was != project { @replace_project(id, was, project) }
 
-  @projects.put(id, project)
-  if was.protocol?.file is some(file)
-      and not project.is_current(file.sha256)
-      and not @earlier_files.has((id, file.sha256)) {
+  // A decision that repeats the last in the same instant changes nothing, but is still an entry.
+  if was != project or act is :decided(_) { @add_entry(tx, id, project, act) }
+}
+
+fn State.replace_project(edit self, id: Str, was: Project, now: Project) {
+  @projects.put(id, now)
+  file = was.protocol?.file else return
+  if not now.is_current(file.sha256) and not @earlier_files.has((id, file.sha256)) {
     @earlier_files.insert((id, file.sha256), file)
   }
+}
+
+fn State.next_number(self, id: Str) -> Int { @history.count_under(id) + 1 }
+
+fn State.add_entry(edit self, tx: Tx, id: Str, project: Project, act: Act) {
+  author = tx.members.get(tx.user_id) else panic("only a member changes a project")
+  @history.insert((id, @next_number(id)), Entry {
+    at: tx.now,
+    by_id: tx.user_id,
+    by: author.name,
+    act,
+    flags: project.flags,
+    sha256: project.protocol?.file.sha256,
+    status: project.status(),
+  })
 }
 
 // A person's day begins with their first change, and ends early if the clock is set back past that.

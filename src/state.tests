@@ -2,6 +2,7 @@
 // would notice if a rule were weakened or removed.
 import server/attachments { fake_file }
 import server/jobs
+import ./history { Ruling }
 import ./project { Decision, Verdict }
 
 fn project_of(teacher_id: Str) -> Project {
@@ -32,20 +33,45 @@ fn withdrawn() -> Project {
 
 fn approved(board: Board, reviewer_id: Str) -> Project { decided(board, reviewer_id, :approve) }
 
-// Returns whether the rules let `user_id` make this edit. Beforehand, Ann has the projects "p",
+fn entry_for(project: Project, act: Act, by_id: Str = "ann") -> Entry {
+  Entry {
+    at: Moment.epoch(),
+    by_id,
+    by: "{by_id}@example.com",
+    act,
+    flags: project.flags,
+    sha256: project.protocol?.file.sha256,
+    status: project.status(),
+  }
+}
+
+fn State.revise(edit self, id: Str, revised: Project) {
+  @replace_project(id, @projects.get(id) else panic("it isn't there"), revised)
+}
+
+// Returns the first rule that `user_id` breaks by this edit. Beforehand, Ann has the projects "p",
 // "approved", "sent back" and "withdrawn", and Rae and Rob sit on the animal-care board.
-fn is_allowed(user_id: Str, make_edit: fn(edit State), role: Int = 0) -> Bool {
+fn broken_rule(user_id: Str, make_edit: fn(edit State), role: Int = 0) -> Text? {
   var before = State {}
   before.projects.put("p", project_of("ann"))
   before.projects.put("approved", approved(:animal_care, "rae"))
   before.projects.put("sent back", decided(:animal_care, "rae", :send_back))
   before.projects.put("withdrawn", withdrawn())
+  before.history.put(("p", 1), entry_for(project_of("ann"), :uploaded))
   before.earlier_files.put(("p", fake_file("draft").sha256), fake_file("draft"))
   for reviewer_id in ["rae", "rob"] { before.seat(:animal_care, reviewer_id) }
   var after = copy before, tx = saved_state.fake_tx(user_id, Moment.epoch(), role)
   make_edit(edit after)
   saved_state.run_rules(before, after, edit tx)
-  tx.broken_rule is none
+  tx.broken_rule.map(refusal => "{refusal}")
+}
+
+const unrecorded = "each change to a project is in its history"
+
+// Whether the edit passes every rule but the last, which asks for its entry.
+fn is_allowed(user_id: Str, make_edit: fn(edit State), role: Int = 0) -> Bool {
+  rule = broken_rule(user_id, make_edit, role) else return true
+  rule.contains(unrecorded)
 }
 
 test "only its teacher adds, changes or withdraws a project" {
@@ -53,7 +79,7 @@ test "only its teacher adds, changes or withdraws a project" {
   var unflagged = project_of("ann"), revised = project_of("ann")
   unflagged.set_flags(Set())
   revised.upload(fake_file("revised plan"), Moment.epoch())
-  expect is_allowed(user, state => state.save_project("p", revised)) == (user == "ann")
+  expect is_allowed(user, state => state.revise("p", revised)) == (user == "ann")
   expect is_allowed(user, state => state.projects.put("q", project_of("ann"))) == (user == "ann")
   expect is_allowed(user, state => state.projects.put("p", unflagged)) == (user == "ann")
   expect is_allowed(user, state => state.projects.put("p", withdrawn())) == (user == "ann")
@@ -64,7 +90,7 @@ test "not even its teacher removes a project, or changes one that's withdrawn" {
   var revised = withdrawn()
   revised.upload(fake_file("revised plan"), Moment.epoch())
   expect not is_allowed("ann", state => state.projects.remove(each("p", "withdrawn")))
-  expect not is_allowed("ann", state => state.save_project("withdrawn", revised))
+  expect not is_allowed("ann", state => state.revise("withdrawn", revised))
   expect not is_allowed("ann", state => state.projects.put("withdrawn", project_of("ann")))
 }
 
@@ -114,7 +140,7 @@ test "only a board's reviewers decide for it, each in their own name" {
 test "a teacher ends a decision only by replacing its file" {
   var revised = approved(:animal_care, "rae")
   revised.upload(fake_file("revised plan"), Moment.epoch())
-  expect is_allowed("ann", state => state.save_project("approved", revised))
+  expect is_allowed("ann", state => state.revise("approved", revised))
   expect not is_allowed("ann", state => state.projects.put("approved", project_of("ann")))
 }
 
@@ -126,7 +152,7 @@ test "only its author or a revision lifts a send-back, and any reviewer replaces
 
   var revised = decided(:animal_care, "rae", :send_back)
   revised.upload(fake_file("revised plan"), Moment.epoch())
-  expect is_allowed("ann", state => state.save_project("sent back", revised))
+  expect is_allowed("ann", state => state.revise("sent back", revised))
 }
 
 test "a change can't alter a queue and leave its version as it was" {
@@ -140,13 +166,70 @@ test "a change can't alter a queue and leave its version as it was" {
     match change {
       "join" => state.projects.put("q", revised)
       "leave" => state.projects.put("p", withdrawn())
-      else => state.save_project("p", revised)
+      else => state.revise("p", revised)
     }
 
     if is_canceled { state.queue_versions.put("animal_care", -1) }
   })
 
   expect is_saved == not is_canceled
+}
+
+// Returns whether the rules let `user_id` change "p" to `now`, and add these numbered entries.
+fn may_record(user_id: Str, now: Project, entries: [(Int, Entry)]) -> Bool {
+  broken_rule(user_id, state => {
+    state.revise("p", now)
+    for (number, entry) in entries { state.history.put(("p", number), entry) }
+  }) is none
+}
+
+test "a change adds exactly one entry, under the next number, and leaves the others alone" {
+  entry = entry_for(withdrawn(), :withdrawn)
+  expect may_record("ann", withdrawn(), [(2, entry)])
+  expect not may_record("ann", withdrawn(), [])
+  expect not may_record("ann", withdrawn(), [(3, entry)])
+  expect not may_record("ann", withdrawn(), [(2, entry), (3, entry)])
+  expect not may_record("ann", withdrawn(), [(1, entry), (2, entry)])
+  expect not is_allowed("ann", state => state.history.remove(("p", 1)))
+  expect not is_allowed("ann", state => state.history.put(("no project", 1), entry))
+}
+
+test "an entry has the kind of its change, and there's none without a change" {
+  var unflagged = project_of("ann"), revised = project_of("ann")
+  unflagged.set_flags(Set())
+  revised.upload(fake_file("revised plan"), Moment.epoch())
+  approval = Act.decided(Ruling { board: :animal_care, verdict: :approve, comment: "" })
+  changes: List<(Text, Project, Act?)> = [
+    ("ann", unflagged, :flags_changed),
+    ("ann", revised, :uploaded),
+    ("ann", withdrawn(), :withdrawn),
+    ("rae", approved(:animal_care, "rae"), approval),
+    ("ann", project_of("ann"), none),
+  ]
+
+  for (user, now, true_act) in changes {
+    for act in [Act.registered, :flags_changed, :uploaded, :withdrawn, approval] {
+      expect may_record(user, now, [(2, entry_for(now, act, user))]) == (true_act == act)
+    }
+  }
+}
+
+test "an entry can't misstate who, when, how the project stood or what was decided" {
+  now = approved(:animal_care, "rae")
+  ruling = Ruling { board: :animal_care, verdict: :approve, comment: "" }
+  entry = entry_for(now, :decided(ruling), "rae")
+  for untrue in [
+    Entry { ..entry, by_id: "rob" },
+    Entry { ..entry, at: entry.at + 1ms },
+    Entry { ..entry, flags: Set() },
+    Entry { ..entry, sha256: fake_file("draft").sha256 },
+    Entry { ..entry, status: :cleared },
+    Entry { ..entry, act: :decided(Ruling { ..ruling, board: :human_subjects }) },
+    Entry { ..entry, act: :decided(Ruling { ..ruling, verdict: :send_back }) },
+    Entry { ..entry, act: :decided(Ruling { ..ruling, comment: "Fine" }) },
+  ] {
+    expect not may_record("rae", now, [(2, untrue)])
+  }
 }
 
 // src/notices.stet keeps its queue private, so this reads it by its saved name.
@@ -165,7 +248,7 @@ test "a change to several projects queues the notices of each" {
   after.projects.put("fish", Project("ann", "Fish", "Sam", Set.of([:animals, :people])))
   after.projects.put("kites", Project("ann", "Kites", "Sam", Set()))
   saved_state.run_rules(before, after, edit tx)
-  expect tx.broken_rule is none
+  expect tx.broken_rule is some(refusal) and "{refusal}".contains(unrecorded)
 
   // for Ann, Rae and Rob, of the mice and the fish
   expect SavedNotices {}.count_for(tx, "ann") == 6

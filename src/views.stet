@@ -4,6 +4,7 @@ import json { Json }
 import server/http
 import server/store
 import ./hazards { Board, Hazard }
+import ./history { Act, Entry }
 import ./project { Project, Protocol, Standing, Status, Verdict }
 
 pub data ProtocolView { sha256: Text, bytes: Int, uploaded_at: Moment, url: Text }
@@ -99,6 +100,55 @@ pub fn of_project(id: Str, project: Project) -> ProjectView {
   }
 }
 
+// The last three fields are left out unless it's a decision.
+pub data EntryView {
+  number: Int,
+  at: Moment,
+  by_id: Text,
+  by: Text,
+  kind: Text,
+  hazards: List<Hazard>,
+  sha256: Text?,
+  status: Status,
+  board: Board??,
+  verdict: Verdict??,
+  comment: Text??,
+}
+
+pub EntryView is Json { writes_null = true }
+
+table kind_of(act: Act) -> Str {
+  :registered    => "registered"
+  :flags_changed => "flags_changed"
+  :uploaded      => "uploaded"
+  :decided(_)    => "decided"
+  :withdrawn     => "withdrawn"
+}
+
+fn of_entry(number: Int, entry: Entry) -> EntryView {
+  view = EntryView {
+    number,
+    at: entry.at,
+    by_id: entry.by_id,
+    by: entry.by,
+    kind: kind_of(entry.act),
+    hazards: Hazard.all.filter(hazard => entry.flags.has(hazard)),
+    sha256: entry.sha256,
+    status: entry.status,
+    board: none,
+    verdict: none,
+    comment: none,
+  }
+
+  :decided(ruling) = entry.act else return view
+  EntryView {
+    ..view,
+    board: some(ruling.board),
+    verdict: some(ruling.verdict),
+    comment: some(Text(ruling.comment)),
+  }
+}
+
 pub type PageSize = Int where 1 <= it <= 200
 
 // `from` is the `next` of the page before.
@@ -112,4 +162,8 @@ pub fn of_page(page: store.Page<(Text, Project)>) -> Page<ProjectView> {
   claim every i, (id, project) in page.items { identical(result.items[i], of_project(id, project)) }
 
   Page { items: page.items.map(((id, project)) => of_project(id, project)), next: page.next }
+}
+
+pub fn of_history(page: store.Page<(Int, Entry)>) -> Page<EntryView> {
+  Page { items: page.items.map(((number, entry)) => of_entry(number, entry)), next: page.next }
 }
