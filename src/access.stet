@@ -88,15 +88,18 @@ pub fn State.history_for(
   @history.all().under(id).page(from, limit, (key, entry) => (key.1, entry))
 }
 
-// Which projects a list is asked for.
-pub data Filter { status: Status? }
+// Which projects a list is asked for. `dropped` asks for those with a dropped objection.
+pub data Filter { status: Status?, dropped: Bool }
 
 spec fn Filter.asks_for(self, project: Project) -> Bool {
-  if @status is none { not project.is_withdrawn } else { @status == project.status() }
+  (@status is none or @status == project.status())
+    and (not @dropped or any board: Board { project.has_dropped(board) })
+    and (not project.is_withdrawn or @status == :withdrawn or @dropped)
 }
 
 fn Filter.keeps(self, project: Project) -> Bool {
-  wanted = @status else return not project.is_withdrawn
+  if @dropped and project.dropped_objections().is_empty() { return false }
+  wanted = @status else return @dropped or not project.is_withdrawn
   project.status() == wanted
 }
 

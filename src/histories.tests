@@ -22,6 +22,7 @@ data Shown is Json {
   protocol: ShownFile?,
   status: Text,
   reviews: List<ShownReview>,
+  dropped_objections: List<Text>,
 }
 
 data ShownLine is Json {
@@ -52,6 +53,7 @@ fn shown(entry: Entry) -> Shown {
     status: entry.status(),
     reviews: entry.required()
       .map(panel => ShownReview { board: panel.name, standing: entry.standing(panel) }),
+    dropped_objections: entry.dropped().map(panel => Text(panel.name)),
   }
 }
 
@@ -209,6 +211,8 @@ fn Run.check_lists(self) {
     visible = @fair.entries.filter(entry => @fair.can_see(person, entry))
     expect read_all<Shown>(@client(person), "/projects")
       == visible.filter(entry => not entry.is_withdrawn).map(shown)
+    expect read_all<Shown>(@client(person), "/projects", "dropped=true")
+      == visible.filter(entry => not entry.dropped().is_empty()).map(shown)
   }
 
   for panel in Panel.all {
@@ -232,8 +236,13 @@ fn Run.check_project(self, id: Str) {
   }
 
   status = found?.status() else "cleared"
-  expect read_all<Shown>(@client(:olga), "/projects", "status={status}")
-    == @fair.entries.filter(entry => entry.status() == status).map(shown)
+  alike = @fair.entries.filter(entry => entry.status() == status)
+  for filter in ["status={status}", "status={status}&dropped=false"] {
+    expect read_all<Shown>(@client(:olga), "/projects", filter) == alike.map(shown)
+  }
+
+  expect read_all<Shown>(@client(:olga), "/projects", "status={status}&dropped=true")
+    == alike.filter(entry => not entry.dropped().is_empty()).map(shown)
 }
 
 fn Run.shown_line(self, number: Int, line: Line) -> ShownLine {

@@ -75,6 +75,11 @@ test "a hidden project leaves no trace in other people's pages, filters and queu
     (hal, rae) = (reviewer("hal", "human_subjects"), reviewer("rae", "animal_care"))
     for _ in 0..2 { _ = upload(bo, new_project(bo, ["people"]), "survey") }
     _ = worlds.secretly(owner: ann, outsiders: [bo, hal], () => {
+      gone = new_project(ann, ["animals"])
+      _ = upload(ann, gone, "gone")
+      _ = decide(rae, gone, "animal_care", "send_back", "gone")
+      _ = ann.delete(gone)
+
       path = new_project(ann, ["animals", "microbes"])
       _ = upload(ann, path, "plan")
       decide(rae, path, "animal_care", "send_back", "plan", "No water?")
@@ -88,6 +93,8 @@ test "a hidden project leaves no trace in other people's pages, filters and queu
       "/projects?limit=1",
       "/projects?limit=2",
       "/projects?status=sent_back",
+      "/projects?status=withdrawn",
+      "/projects?dropped=true",
       "/boards/human_subjects/queue?limit=2",
     ])
   })

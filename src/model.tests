@@ -65,6 +65,14 @@ pub fn Entry.note(edit self, by: Person, kind: Str, decided: (Panel, Vote)? = no
   @history.push(Line { by, kind, flags: @flags, plan: @plan, status: @status(), decided })
 }
 
+// The boards that it no longer needs, and whose last word on it was a send-back.
+pub fn Entry.dropped(self) -> List<Panel> {
+  Panel.all.filter(panel => {
+    last = @history.last_where(line => line.decided?.0 == panel)
+    last?.decided?.1 == :send_back and not @required().has(panel)
+  })
+}
+
 // `entries` are in the order that they were registered.
 pub data Fair { entries: List<Entry> = [], seats: Set<(Panel, Person)> = Set(), changes: Int = 0 }
 

@@ -134,6 +134,18 @@ pub fn Project.status(self) -> Status {
   :cleared
 }
 
+// What the claims mean by "this board's objection was dropped". The file may have been revised
+// since.
+pub spec fn Project.has_dropped(self, board: Board) -> Bool {
+  not @needs(board) and @decisions.get(board) is some(decision) and decision.verdict is :send_back
+}
+
+pub fn Project.dropped_objections(self) -> List<Board> {
+  claim every board: Board { result.has(board) == @has_dropped(board) }
+
+  Board.all.filter(board => not @requires(board) and @decisions.get(board)?.verdict == :send_back)
+}
+
 // ## Changing a project
 
 // Decisions stay as they are, even those of a board that's no longer required. So unticking a flag

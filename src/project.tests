@@ -78,3 +78,17 @@ test "a send-back overrides an approval, and only its author or a revision lifts
 
   expect project.status() == :cleared
 }
+
+test "a send-back is a dropped objection while its board isn't needed, even after a revision" {
+  var project = with_plan([:people, :animals])
+  project.decide(:human_subjects, by("hal", :approve))
+  project.decide(:animal_care, by("rae", :send_back))
+  if each(true, false) { project.upload(fake_file("revised plan"), now) }
+  expect project.dropped_objections().is_empty()
+  project.set_flags(Set())
+  expect project.dropped_objections() == [:animal_care] and project.status() == :cleared
+  project.set_flags(Set.of([:animals]))
+  expect project.dropped_objections().is_empty()
+  project.withdraw()
+  expect project.dropped_objections() == [:animal_care]
+}

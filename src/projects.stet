@@ -16,10 +16,15 @@ pub fn add_routes(edit router: http.Router<Text>) {
   router.write("DELETE /projects/:id", withdraw)
 }
 
-data Wanted is http.Query { status: Status?, from: Text = "", limit: PageSize = 50 }
+data Wanted is http.Query {
+  status: Status?,
+  dropped: Bool = false,
+  from: Text = "",
+  limit: PageSize = 50,
+}
 
 fn list(caller: SignedIn<Text>, request: Request, wanted: Wanted) -> Page<ProjectView> {
-  filter = Filter { status: wanted.status }
+  filter = Filter { status: wanted.status, dropped: wanted.dropped }
   database.read(
     request,
     state => views.of_page(state.projects_for(caller, filter, wanted.from, wanted.limit)),

@@ -93,6 +93,7 @@ test "the organizer lists the projects that are cleared for judging day" {
     cleared = olga.get("/projects?status=cleared")
     expect cleared.int_at("items.size") == 1 and "/projects/{cleared.text_at("items.0.id")}" == safe
     expect olga.get("/projects?status=fine").status() == 400
+    expect olga.get("/projects?dropped=maybe").status() == 400
   })
 }
 

@@ -31,6 +31,7 @@ pub data ProjectView {
   protocol: ProtocolView?,
   status: Status,
   reviews: List<ReviewView>,
+  dropped_objections: List<Board>,
 }
 
 pub ProjectView is Json { writes_null = true }
@@ -72,6 +73,10 @@ pub fn of_project(id: Str, project: Project) -> ProjectView {
   claim every hazard: Hazard { result.hazards.has(hazard) == project.flags.has(hazard) }
   claim every board: Board { result.required_boards.has(board) == project.needs(board) }
 
+  claim every board: Board {
+    result.dropped_objections.has(board) == project.has_dropped(board)
+  }
+
   claim result.protocol?.sha256 == project.protocol?.file.sha256
   claim result.reviews.map(review => review.board) == result.required_boards
   claim every review in result.reviews { review.is_true_of(project) }
@@ -97,6 +102,7 @@ pub fn of_project(id: Str, project: Project) -> ProjectView {
     protocol: project.protocol.map(protocol => of_protocol(id, protocol)),
     status: project.status(),
     reviews: required_boards.map(board => of_review(project, board)),
+    dropped_objections: project.dropped_objections(),
   }
 }
 
