@@ -144,6 +144,8 @@ pub fn Fair.mailed_since(self, earlier: Fair, id: Str) -> List<Person> {
       or (was.plan != now.plan and now.required().has(panel))
   })
 
-  if panels.is_empty() { return [] }
-  panels.flat_map(panel => @reviewers(panel)) + [now.teacher]
+  var mailed = panels.flat_map(panel => @reviewers(panel))
+  if not panels.is_empty() { mailed.push(now.teacher) }
+  if now.dropped().any(panel => not was.dropped().has(panel)) { mailed.push(:olga) }
+  mailed
 }

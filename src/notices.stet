@@ -1,5 +1,6 @@
-// The emails that say that the approvals a project needs have changed. Each is saved as a job in
-// the change that causes it, so neither a crash nor the relay's outage loses one.
+// The emails that say that the approvals a project needs have changed, or that it has dropped an
+// objection. Each is saved as a job in the change that causes it, so neither a crash nor the
+// relay's outage loses one.
 import error
 import json { Json }
 import smtp
@@ -8,7 +9,7 @@ import server/mail
 import server/saved_state { Tx }
 import ./hazards { Board }
 import ./project { Project, Standing, Status }
-import ./state { State, database }
+import ./state { State, database, organizer_role }
 
 // ## Who is told
 
@@ -66,8 +67,17 @@ fn event_between(was: Project?, now: Project) -> Event {
   if earlier.protocol is none { :uploaded } else { :revised }
 }
 
-// `board` is the one that the recipient sits on, or none for the teacher's notice.
-data Notice { recipient_id: Text, board: Board?, project_id: Text, title: Text, event: Event }
+// `board` is the one that the recipient sits on, or none for the teacher's or the organizer's
+// notice. `dropped` is empty except in the organizer's.
+data Notice {
+  recipient_id: Text,
+  board: Board?,
+  project_id: Text,
+  title: Text,
+  event: Event,
+  dropped: List<Board> = [],
+}
+
 Notice is Json { is_saved = true }
 
 data Notices {}
@@ -145,6 +155,44 @@ pub fn queue(state: State, edit tx: Tx, id: Str, was: Project?, now: Project) {
   }
 }
 
+fn newly_dropped(was: Project?, now: Project) -> List<Board> {
+  claim every board: Board {
+    result.has(board)
+      == (now.has_dropped(board) and not (was is some(earlier) and earlier.has_dropped(board)))
+  }
+
+  before = was?.dropped_objections() else []
+  now.dropped_objections().filter(board => not before.has(board))
+}
+
+// Queues one notice for each organizer, if the change drops any objection.
+pub fn queue_for_organizers(edit tx: Tx, id: Str, was: Project?, now: Project) {
+  claim before add_job(_, owner, notice) {
+    notice.project_id == id
+      and owner == now.teacher_id
+      and notice.dropped == newly_dropped(was, now)
+      and not notice.dropped.is_empty()
+  }
+
+  dropped = newly_dropped(was, now)
+  if dropped.is_empty() { return }
+
+  event = event_between(was, now)
+  for member in tx.members.list().items {
+    if member.role < organizer_role { continue }
+    notice = Notice {
+      recipient_id: member.id,
+      board: none,
+      project_id: id,
+      title: now.title,
+      event,
+      dropped: copy dropped,
+    }
+
+    add_job(edit tx, now.teacher_id, notice)
+  }
+}
+
 // The jobs are all the teacher's, so that one busy teacher doesn't delay the others' mail, and so
 // that `send_queued` can keep a project's mail in order.
 inline fn add_job(edit tx: Tx, teacher_id: Str, notice: Notice) {
@@ -176,7 +224,8 @@ fn send(sender: smtp.Address, job: jobs.Job<Notice>) {
   project = state.project_seen_by(recipient.id, recipient.role, notice.project_id)
   (summary, details) = match notice.board {
     some(board) => for_reviewer(board, project)
-    none => for_teacher(project)
+    none if notice.dropped.is_empty() => for_teacher(project)
+    none => for_organizer(notice.dropped, project else panic("an organizer sees every project"))
   }
 
   title = on_one_line(notice.title)
@@ -229,6 +278,14 @@ fn for_teacher(found: Project?) -> (Text, Text) {
   }
 
   (status_words(project.status()), details)
+}
+
+fn for_organizer(dropped: [Board], project: Project) -> (Text, Text) {
+  teacher = database.members().get(project.teacher_id) else panic("members aren't removed")
+  var details = "Student: {on_one_line(project.student)}\nTeacher: {teacher.name}\n"
+  details.add("That change dropped the objection of each board below, which had sent it back.\n")
+  for board in dropped { details.add("- {board.title}\n") }
+  ("{status_words(project.status())}, after an objection was dropped", details)
 }
 
 table standing_words(standing: Standing) -> Str {

@@ -49,6 +49,7 @@ test "each change to the needed approvals is mailed to the teacher and the board
     ]
     expect mails_after(() => { _ = set_flags(ann, path, ["people"]) }) == [
       "ann [cleared]",
+      "olga [cleared, after an objection was dropped]",
       "rae [animal-care board: not required]",
       "rob [animal-care board: not required]",
     ]
@@ -274,5 +275,85 @@ test "a title or a comment is never shown as the fair's own words" (pieces: List
       expect lines[3..].filter(line => not line.starts_with("  > ")).join("\n") == own_words
       expect not lines.join("").chars.any(c => c.is_unsafe_to_print())
     }
+  })
+}
+
+test "the organizer's mail names just the boards that were dropped by that change" {
+  with_server(() => {
+    (ann, hal, rae) =
+      (join("ann"), reviewer("hal", "human_subjects"), reviewer("rae", "animal_care"))
+    forged = "Sam\nTeacher: eve@example.com"
+    body = json.object()
+      .put("title", "Mice")
+      .put("student", forged)
+      .put("hazards", ["people", "animals"])
+    id = ann.post("/projects", body.finish()).text_at("id")
+    path = "/projects/{id}"
+    _ = upload(ann, path, "one")
+    _ = decide(hal, path, "human_subjects", "send_back", "one")
+    _ = decide(rae, path, "animal_care", "send_back", "one")
+    _ = set_flags(ann, path, ["people"])
+    wait(5s)
+
+    since = checkpoint()
+    _ = ann.delete(path)
+    wait(5s)
+    expect since.outgoing_calls("MAIL olga@example.com").size == 1
+    lines = last_lines(since, "olga")
+    expect lines[..2].join("|") == "Title: Mice|Project {id}"
+    expect lines[2].ends_with(": The project was withdrawn.")
+    expect lines[3..].join("\n") == """
+      Where it stands now: withdrawn, after an objection was dropped
+      Student: Sam Teacher: eve@example.com
+      Teacher: ann@example.com
+      That change dropped the objection of each board below, which had sent it back.
+      - human-subjects board
+      """
+  })
+}
+
+test "each organizer hears of a dropped objection after an outage, even if it's been undone" {
+  with_server(() => {
+    (ann, rae) = (join("ann"), reviewer("rae", "animal_care"))
+    path = new_project(ann, ["animals"])
+    _ = upload(ann, path, "one")
+    _ = decide(rae, path, "animal_care", "send_back", "one")
+    wait(5s)
+    power_loss()
+    start(["ORGANIZER_EMAIL={address_of("hal")}"])
+
+    set_peer("smtp", :down)
+    _ = set_flags(ann, path, [])
+    _ = set_flags(ann, path, ["animals"])
+    wait(1m)
+    power_loss()
+    start([])
+
+    mails = mails_after(() => {
+      set_peer("smtp", :ok)
+      wait(15m)
+    })
+
+    expect mails.filter(mail => mail.contains("dropped")) == [
+      "hal [sent back, after an objection was dropped]",
+      "olga [sent back, after an objection was dropped]",
+    ]
+  })
+}
+
+test "an organizer who is also the teacher and on the board gets all three mails" {
+  with_server(() => {
+    (olga, rae) = (organizer(), reviewer("rae", "animal_care"))
+    _ = olga.put("/boards/animal_care/reviewers/{id_of(olga)}", "")
+    path = new_project(olga, ["animals"])
+    _ = upload(olga, path, "one")
+    _ = decide(rae, path, "animal_care", "send_back", "one")
+    wait(5s)
+    expect mails_after(() => { _ = set_flags(olga, path, []) }).sorted() == [
+      "olga [animal-care board: not required] Mazes by olga",
+      "olga [cleared, after an objection was dropped] Mazes by olga",
+      "olga [cleared] Mazes by olga",
+      "rae [animal-care board: not required] Mazes by olga",
+    ]
   })
 }

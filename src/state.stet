@@ -70,8 +70,9 @@ pub State is saved_state.Stored {
   // The store calls this for every change, so no route or job can forget to.
   fn add_to_change(before: State, edit after: State, edit tx: Tx) {
     _ = after.projects.all_changes(before.projects, (id, was, now) => {
-      // The rules refuse a change that removes a project.
-      if now is some(project) { notices.queue(after, edit tx, id, was, project) }
+      project = now else return true  // The rules refuse a change that removes one.
+      notices.queue(after, edit tx, id, was, project)
+      notices.queue_for_organizers(edit tx, id, was, project)
       true
     })
 
