@@ -6,43 +6,18 @@ import settings
 import tasks
 import unix
 import web
+import ./built { log_in, password, start, upload }
 
-data Login is Json { name: Text, password: Text }
-data Joined is Json { token: Text }
 data Person is Json { id: Text }
 data Protocol is Json { sha256: Text }
 data Project is Json { id: Text, status: Text, protocol: Protocol? }
 data Page is Json { items: List<Project>, next: Text? }
+data Entry is Json { number: Int }
+data History is Json { items: List<Entry>, next: Text? }
 
-const password = "a long password"
 const largest_protocol = 25 << 20
 const most_projects = 1_000
-
-// Starts the server, and waits until it says that it's ready.
-fn start() -> exec.Child {
-  program = settings.program("PROGRAM") else panic("PROGRAM isn't set")
-  options = exec.Start {
-    output: :pipe,
-    error: :file("server.log", :append),
-    overrides: exec.any_environment(),
-    settings: [
-      exec.EnvVar { name: "SMTP", value: "log" },
-      exec.EnvVar { name: "MAIL_FROM", value: "fair@example.com" },
-      exec.EnvVar { name: "ORGANIZER_EMAIL", value: "olga@example.com" },
-      exec.EnvVar { name: "ORGANIZER_PASSWORD", value: "a long password" },
-    ],
-  }
-
-  :started(server) = exec.start(program, options) else panic("the server didn't start")
-  if Exec.stream(server, :output)?.next() is none { panic("the server didn't start") }
-  server
-}
-
-fn log_in(url: Url, name: Str) -> web.Client {
-  api = web.Client { site: web.site(url) }
-  token = api.post_json<Joined>("/login", json.encode(Login { name, password })).token
-  web.Client { ..api, auth: web.bearer_from_secret(token, url) }
-}
+const most_changes = 3_000
 
 // With SMTP=log, the invitation is in the log, and its code is two lines below its first.
 fn invitation_code() -> Text {
@@ -69,16 +44,24 @@ fn seat_reviewer(url: Url, olga: web.Client) -> web.Client {
 
 fn pdf(size: Int) -> Text { "%PDF-1.7\n".pad_end(size) }
 
-fn upload(teacher: web.Client, id: Str, file: Str) -> u16? {
-  request = web.Request { method: "PUT", body: :bytes("application/pdf", file) }
-  teacher.send("/projects/{id}/protocol", request).status()
-}
-
 fn count_queue(reviewer: web.Client) -> Int {
   var count = 0, from = ""
   loop {
     page = reviewer.get_json<Page>("/boards/animal_care/queue?limit=200&from={from}")
     count += page.items.size
+    from = page.next else return count
+  }
+}
+
+fn count_entries(person: web.Client, id: Str) -> Int {
+  var count = 0, from = ""
+  loop {
+    page = person.get_json<History>("/projects/{id}/history?limit=200&from={from}")
+    for entry in page.items {
+      count += 1
+      if entry.number != count { panic("a history is out of order") }
+    }
+
     from = page.next else return count
   }
 }
@@ -130,17 +113,22 @@ fn main() {
     .put("sha256", sha256)
     .put("comment", "🐁".repeat(4_000))
     .finish()
-  _ = rae.request("/projects/{id}/decisions/animal_care", web.Request {
-    method: "PUT",
-    body: :json(approval),
-  })
 
-  // The approval and its file are really on the disk.
+  // A reviewer's busiest day makes the longest and largest history.
+  for _ in 0..most_changes {
+    _ = rae.request("/projects/{id}/decisions/animal_care", web.Request {
+      method: "PUT",
+      body: :json(approval),
+    })
+  }
+
+  // The approval, its file and its history are really on the disk.
   _ = exec.stop(server, :kill, 0s)
   server = start()
   check_changes_are_used_up(olga, id)
   cleared = olga.get_json<Page>("/projects?status=cleared").items
   if cleared.size != 1 or cleared[0].id != id { panic("the approval is lost") }
+  if count_entries(rae, id) != 3 + most_changes { panic("the history isn't whole") }
 
   download =
     rae.request("/projects/{id}/protocol/{sha256}", web.Request { max_body: largest_protocol })

@@ -1,0 +1,2 @@
+
+3402460085 19704 35 2 4964
