@@ -172,6 +172,15 @@ pub fn queue_for_organizers(edit tx: Tx, id: Str, was: Project?, now: Project) {
       and owner == now.teacher_id
       and notice.dropped == newly_dropped(was, now)
       and not notice.dropped.is_empty()
+      and any member in (old tx).members.list().items {
+        member.id == notice.recipient_id and member.role >= organizer_role
+      }
+  }
+
+  claim every member in (old tx).members.list().items {
+    if member.role >= organizer_role and not newly_dropped(was, now).is_empty() {
+      any add_job(_, _, notice) returned _ { notice.recipient_id == member.id }
+    }
   }
 
   dropped = newly_dropped(was, now)

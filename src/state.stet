@@ -76,9 +76,9 @@ pub State is saved_state.Stored {
       true
     })
 
+    after.wake_queues(before)
     changes = after.history.size() - before.history.size()
     if changes > 0 { after.add_to_tally(tx.user_id, tx.now, changes) }
-    after.wake_queues(before)
   }
 
   fn rules(before: State, after: State, edit tx: Tx) {

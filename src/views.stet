@@ -132,6 +132,11 @@ table kind_of(act: Act) -> Str {
 }
 
 fn of_entry(number: Int, entry: Entry) -> EntryView {
+  claim result.number == number and result.at == entry.at
+  claim result.by_id == entry.by_id and result.by == entry.by
+  claim result.sha256 == entry.sha256 and result.status == entry.status
+  claim every hazard: Hazard { result.hazards.has(hazard) == entry.flags.has(hazard) }
+
   view = EntryView {
     number,
     at: entry.at,
@@ -171,5 +176,8 @@ pub fn of_page(page: store.Page<(Text, Project)>) -> Page<ProjectView> {
 }
 
 pub fn of_history(page: store.Page<(Int, Entry)>) -> Page<EntryView> {
+  claim result.next == page.next and result.items.size == page.items.size
+  claim every i, (number, entry) in page.items { result.items[i] == of_entry(number, entry) }
+
   Page { items: page.items.map(((number, entry)) => of_entry(number, entry)), next: page.next }
 }
