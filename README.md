@@ -3,7 +3,8 @@
 An HTTP service that sends each student project's protocol through the review boards that its
 hazard flags require. A teacher uploads the protocol as a PDF, and reviewers approve it or send it
 back. A revised file revokes the older one's approvals. Reviewers' queues update live, and the
-teacher and the reviewers concerned are emailed whenever the needed approvals change.
+teacher and the reviewers concerned are emailed whenever the needed approvals change. Each
+project keeps its history and every file that it has had, even after it's withdrawn.
 
 | Hazard flag | Board |
 |-|-|
@@ -20,6 +21,9 @@ teacher and the reviewers concerned are emailed whenever the needed approvals ch
 It listens on `HOST`:`PORT` (127.0.0.1:8080), and keeps its data in the folder `DATA` (data/).
 `SMTP=log` prints mail in the log. To send it, set `SMTP` to a relay's host:port, and if it needs a
 login, `SMTP_LOGIN` to user:password@host. When it's deployed, set `HOSTS` to the server's names.
+
+Data from before projects had histories opens as it is. Back it up first, since the older release
+can't open it afterward.
 
 The organizer logs in, invites a reviewer and seats her on a board. She chooses her password with
 the code in her mail. Words in capitals come from earlier replies.
@@ -38,6 +42,7 @@ Anyone with an account can register a project, and is then its teacher. Here tha
     curl -o read.pdf 127.0.0.1:8080/projects/PROJECT_ID/protocol/SHA256 --oauth2-bearer RAE_TOKEN
     curl -X PUT 127.0.0.1:8080/projects/PROJECT_ID/decisions/animal_care --oauth2-bearer RAE_TOKEN --json '{"verdict": "approve", "sha256": "SHA256"}'
     curl '127.0.0.1:8080/projects?status=cleared' --oauth2-bearer OLGA_TOKEN
+    curl 127.0.0.1:8080/projects/PROJECT_ID/history --oauth2-bearer OLGA_TOKEN
 
 ## Routes
 
@@ -51,38 +56,54 @@ Anyone with an account can register a project, and is then its teacher. Here tha
 | `GET /boards/:board/reviewers` | Organizer | List a board's reviewers |
 | `PUT`, `DELETE /boards/:board/reviewers/:id` | Organizer | Seat or unseat one |
 | `POST /projects` | Signed in | Register a project with its `title`, `student` and `hazards` |
-| `GET /projects`, `/projects/:id` | Signed in | The projects that the caller may see. The list takes `?status=` |
+| `GET /projects`, `/projects/:id` | Signed in | The projects that the caller may see. The list takes `?status=` and `?dropped=true` |
+| `GET /projects/:id/history` | Whoever may see it | Its entries, oldest first |
 | `PUT /projects/:id/hazards` | Its teacher | Replace its `hazards` |
 | `PUT /projects/:id/protocol` | Its teacher | Upload the PDF, as the request's body |
-| `DELETE /projects/:id` | Its teacher | Withdraw it |
-| `GET /projects/:id/protocol/:sha256` | Whoever may see it | Download the current file |
+| `DELETE /projects/:id` | Its teacher | Withdraw it, for good. Nothing is deleted |
+| `GET /projects/:id/protocol/:sha256` | Whoever may see it | Download its current file, or an earlier one |
 | `GET /boards/:board/queue` | Its reviewers | The projects that wait for the board, oldest upload first |
 | `GET /boards/:board/events` | Its reviewers | Server-sent events. Read the queue again at each `changed` |
 | `PUT /projects/:id/decisions/:board` | Its reviewers | Give a `verdict` (`approve` or `send_back`) on a `sha256`, with an optional `comment` |
 
-A project's `status` is `awaiting_protocol`, `in_review`, `sent_back` or `cleared`. Lists of people
-and projects have `items` and `next`, and take `?from=NEXT` and `?limit=` (50, and at most 200).
+A project's `status` is `awaiting_protocol`, `in_review`, `sent_back`, `cleared` or `withdrawn`.
+Lists of people, projects and entries have `items` and `next`, and take `?from=NEXT` and `?limit=`
+(50, and at most 200).
+
+A project's `dropped_objections` are the boards that it no longer needs, and whose latest decision
+on it is a send-back. The organizer is emailed when a change adds any, and `?dropped=true` lists the
+projects that have some, withdrawn or not.
+
+An entry has its `number`, its time in `at`, whoever acted in `by_id` and `by`, and the `hazards`,
+`sha256` and `status` just after it. Its `kind` is `registered`, `flags_changed`, `uploaded`,
+`decided` or `withdrawn`, and a decision's also has `board`, `verdict` and `comment`.
 
 ## What's proved
 
 **Clearing a project**
-- A project's status is "cleared" exactly when it has a protocol, and every board that its current
-  flags require has an unrevoked approval with that file's hash. Its other statuses, and its
-  standing with each board, are proved exactly too.
-- The flags require the boards in the table above, so adding one never removes a board. Changing
-  the flags never alters a decision.
+- A project's status is "cleared" exactly when it isn't withdrawn, it has a protocol, and every
+  board that its current flags require has an unrevoked approval with that file's hash. Its other
+  statuses, its standing with each board and its dropped objections are proved exactly too.
+- The flags require the boards in the table above, so adding one never removes a board. A withdrawn
+  project needs none. Changing the flags never alters a decision.
 - Uploading a different file ends every approval and send-back.
 - A decision has the verdict and the hash that were sent. Once its reviewer is known to sit on the
   board, it's accepted exactly when the board is required, the hash is the current file's, the
   reviewer isn't the teacher, and no other reviewer's send-back stands.
-- A download is only ever of a file with the hash in its address.
 
 **Whatever the route,** including one that's added later:
-- Only its teacher changes a project's flags or file, and its title, student and teacher never
-  change.
+- Only its teacher changes a project's flags or file or withdraws it, and its title, student and
+  teacher never change.
+- No project is removed, and a withdrawn one never changes or gains an entry.
+- A change that alters a project adds exactly one entry, under the next number. The entry has the
+  true time, `by_id`, kind, flags, hash and status, and for a decision, the board, verdict and
+  comment that were saved. The address in `by` is only tested. So is the entry for a decision that
+  repeats the last in the same instant, since that alters nothing.
+- No entry is ever altered or removed. A project keeps each file that it has had, under its hash,
+  and gains no earlier file that it didn't have.
 - A decision comes into force only by someone who sits on that board and isn't the teacher.
-- Until its file is replaced or the project is withdrawn, a send-back is lifted only by its author.
-  It holds the project back only while its board is required, which the teacher's flags decide.
+- Until its file is replaced, a send-back is lifted only by its author. It holds the project back
+  only while its board is required, which the teacher's flags decide.
 - When a project joins a board's queue, leaves it or changes while it's there, the counter that the
   board's live events watch goes up. Sending the event is only tested.
 
@@ -90,42 +111,51 @@ and projects have `items` and `next`, and take `?from=NEXT` and `?limit=` (50, a
 - Looking a project up succeeds exactly for its teacher, the organizer and the reviewers of the
   boards that it needs. Anyone else gets the very same refusal as if it didn't exist. What a write
   is sent when it's repeated under an idempotency key is only tested.
-- A page of the list has only projects that the caller may see, in the status that was asked for,
-  and its filter drops no such project.
+- Its history and its files open for exactly the same people, and have only that project's entries
+  and files. An entry is shown with its stored number, time, author, flags, hash and status. Showing
+  its kind and its decision, and that a history's pages are whole and in order, are only tested.
+- A page of the list has only projects that the caller may see and that `?status=` and `?dropped=`
+  ask for, and its filter drops no such project.
 - A board's queue opens exactly for its reviewers. It holds every project that waits for the board,
   and no other. Cutting a list or a queue into pages that miss nothing, and their order, are only
   tested.
-- A project's reply has its true `status`, `hazards`, `required_boards` and protocol hash. For each
-  required board it has the true `standing`, and the last decision's verdict, hash and `is_revoked`.
-  Its other fields, and writing it as JSON, are only tested.
+- A project's reply has its true `status`, `hazards`, `required_boards`, `dropped_objections` and
+  protocol hash. For each required board it has the true `standing`, and the last decision's
+  verdict, hash and `is_revoked`. Its other fields, the order of its lists, and writing it as JSON
+  are only tested.
 
 **Notices**
 - A board is picked for a notice exactly when it starts or stops being required, or while it's
   required, it starts or stops having approved or sent back the file, or the file changes.
-- For a changed project, a notice is made for each reviewer on each picked board, for the teacher if
-  any board is picked, and for nobody else. So each is for someone who could see the project, before
-  the change or after it. The store hands over every changed project, with no call by the route.
-  That step, that each notice is queued just once and as it was made, and the mail's wording,
-  sending and order are only tested.
+- For a changed project, such a notice is made for each reviewer on each picked board, for the
+  teacher if any board is picked, and for nobody else. So each is for someone who could see the
+  project, before the change or after it.
+- A notice of dropped objections is made exactly when a change adds a board to that list. It's made
+  for each organizer and nobody else, and has just the boards that were added.
+- The store hands over every changed project, with no call by the route. That step, that each notice
+  is queued just once and as it was made, and the mail's wording, sending and order are only tested.
 
-The proofs trust the server library's sign-in, store, indexes, job queue and file hashes. They say
-nothing of a request that panics, or of what its timing gives away.
+The proofs trust the server library's sign-in, store, indexes, job queue and file hashes, and that
+it keeps a file while a row holds it. They say nothing of a request that panics, or of what its
+timing gives away.
 
 ## What's only tested or checked at run time
 
 Every change is checked for the limits on a teacher's projects and on a person's changes in a day,
-and for a seat that's changed by anyone but the organizer. The rest is tested on the real server in
-a simulation: that routes pass on the real caller and what they're sent, and save the result, as
-well as PDF-only uploads, downloads, live events, mail, accounts, races between reviewers and
-uploads, and crashes.
+and for a seat that's changed by anyone but the organizer. Every download is checked to be of a file
+with the hash in its address. The rest is tested on the real server in a simulation: that routes
+pass on the real caller and what they're sent, and save the result, as well as PDF-only uploads,
+downloads, live events, mail, accounts, races between reviewers and uploads, and crashes.
 
 - Generated histories have three projects, two teachers, changing seats, withdrawals and restarts.
-  After each step, earlier writes are repeated, and everyone's lists, queues, live events and number
-  of mails are compared with a plain model.
+  After each step, earlier writes are repeated, and everyone's lists, queues, histories, downloads,
+  live events and number of mails are compared with a plain model.
 - After any two changes to a project, with mail held up, each person's last mail has to be true.
 - Outsiders try every route but logging in, with and without a project that's hidden from them, and
   have to be sent the same. That covers a list's pages and cursors, which the proofs don't.
-- test/run.stet gives the built program the largest file, and a teacher's most projects and changes.
+- test/run.stet gives the built program the largest file, a teacher's most projects and changes, and
+  a history of 3,000 of the longest comments.
+- test/upgrade.stet starts it on data that was saved before projects had histories.
 
 Nothing here tests the limit of 10 GiB on a teacher's files, which the library applies, or a real
 mail relay.
