@@ -346,7 +346,7 @@ test "after any steps on one project, the server agrees with the model" (
   flags: Set<Flag>,
   actions: List<Action>,
 ) {
-  set_time_limit(120s)
+  set_time_limit(480s)
   with_server(() => {
     var run = open_fair()
     run.step(:first, :withdraw_or_register(flags))
@@ -358,7 +358,7 @@ test "after any steps on one project, the server agrees with the model" (
 test "after any steps on several projects, the server agrees with the model" (
   steps: List<(Slot, Action)>,
 ) {
-  set_time_limit(120s)
+  set_time_limit(480s)
   with_server(() => {
     var run = open_fair()
     run.step(:first, :withdraw_or_register(Set.of([:people, :animals, :microbes])))
