@@ -1,9 +1,9 @@
 # Notes
 
 ## Open questions
-1. **What should a teacher do who has used up their 1,000 projects or their 10 GiB?** Nothing is
-   deleted now, so neither is ever freed, even from one year's fair to the next. Today they'd need
-   a new account, and at 10 GiB they can't revise the projects that they already have.
+1. **Should a handover move withdrawn projects too?** It's meant to pass on all of a person's
+   projects, but by rule 9 a withdrawn one never changes again. Today those stay with the old
+   teacher, who still sees them unless she's disabled, and the new teacher doesn't.
 
 ## Rules that must always hold
 1. A project is cleared only when every board that its current flags require has approved its
@@ -20,6 +20,9 @@
 8. Each accepted change to a project adds exactly one true entry to its history, and no entry, or
    file that one names, is ever altered or lost.
 9. A withdrawn project is never cleared, and never changes again.
+10. A project's teacher changes only by the organizer's handover.
+11. A handover changes no project's flags, files, decisions or status.
+12. A refused handover changes nothing.
 
 ## Other rules
 - A project with no protocol isn't cleared, even if it has no flags.
@@ -42,16 +45,20 @@
 - A project that one board has sent back stays in the other boards' queues.
 - A board's decision is kept while the board isn't required, and counts again if the flag returns,
   unless the file has been revised meanwhile.
-- A decision still counts after its reviewer is unseated or disabled.
+- A decision still counts after its reviewer is unseated or disabled, or is handed the project. A
+  send-back by its new teacher then stands until she revises the file.
 - The needed approvals change when a board starts or stops being required, when a required board's
   verdict changes, and when it gets a new file. The teacher then gets one mail, and so does each
   reviewer on each such board, unless they've since been unseated or disabled.
 - A teacher who sits on such a board gets both the teacher's mail and the reviewer's.
-- A board's live event comes when a project joins its queue, leaves it, or changes while it's there.
-  The stream ends when its reviewer is unseated, and in about 30 seconds if they log out or are
-  disabled.
-- A notice says where the project stands as it's sent. The notices about one teacher's projects go
-  to the relay one at a time, so the last one has the latest news.
+- A board's live event comes when a project joins its queue, leaves it, or changes while it's there,
+  as by a handover. The stream ends when its reviewer is unseated, and in about 30 seconds if they
+  log out or are disabled.
+- A notice says where the project stands, and who its teacher is, as it's sent. The notices about
+  the projects that one person registered go to the relay one at a time, whoever has them now, so
+  the last one has the latest news.
+- A handover mails nobody. But a teacher's notice that's still waiting then goes to the new teacher,
+  and not to the old one.
 - In a notice, a title or a student's name stays on one line, and every line of a comment is quoted.
   Control characters and marks of direction become spaces.
 - A dropped objection is a board that the project no longer needs, and whose latest decision on it
@@ -69,13 +76,21 @@
 - A withdrawn project keeps its flags, files and history, and needs no board, so only its teacher
   and the organizer see it. Its teacher's further changes get 409 `withdrawn`. The list leaves it
   out, unless `?status=withdrawn` or `?dropped=true` asks for it.
-- A project's title, student and teacher can't be changed.
+- A project's title and student can't be changed.
+- A handover keeps each project's place in lists and queues. The old teacher then sees it only if
+  she's the organizer or sits on a board that it needs, and may then review it.
+- A handover is refused, in this order, with 403 for anyone but the organizer, 404 for an unknown
+  person, 400 `bad_teacher` for a new teacher who's unknown, disabled or the same person, and 409
+  past a limit. The new teacher may be the organizer, or an invitee with no password yet.
 - A project that someone may not see gets 404.
 - A write that's repeated under its `idempotency-key` within a day gets its first reply, and isn't
-  done again. A reviewer who may no longer see the project gets 404 instead.
+  done again. A reviewer or an old teacher who may no longer see the project gets 404 instead.
 - The limits are 25 MiB for a protocol, 200 characters for a title or a student's name, 4,000 for a
   comment, and 1,000 projects and 10 GiB of files for each teacher. Withdrawn projects and earlier
-  files count. The server library also stops a teacher at 100,000 files, with 507.
+  files count. The server library also stops a teacher at 100,000 files, with 507. A teacher who
+  reaches one of these goes on with a new account.
+- A project that's handed over counts toward its new teacher's 1,000, and no longer the old one's.
+  Its files go on counting toward the 10 GiB of whoever first uploaded them.
 - Each person can make 3,000 changes to projects in a day, which begins with their first. Past that
   they get 409. Registering, changing flags, uploading, deciding and withdrawing all count, unless
-  they're refused or change nothing.
+  they're refused or change nothing. A handover is one of the organizer's for each project it moves.
