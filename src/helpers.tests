@@ -73,6 +73,10 @@ pub fn set_flags(teacher: TestClient, path: Str, hazards: [Str]) -> Reply {
   teacher.put("{path}/hazards", body.finish())
 }
 
+pub fn hand_over(by: TestClient, from_id: Str, to_id: Str) -> Reply {
+  by.post("/people/{from_id}/handover", json.object().put("to", to_id).finish())
+}
+
 pub fn pdf(text: Str) -> Text { "%PDF-1.7\n{text}\n%%EOF\n" }
 pub fn hash_of(text: Str) -> Text { codec.hex(sha256.sha256(pdf(text))) }
 

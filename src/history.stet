@@ -3,8 +3,15 @@ import ./hazards { Board, Hazard }
 import ./project { Comment, Project, Status, Verdict }
 
 pub data Ruling { board: Board, verdict: Verdict, comment: Comment }
+pub data Handover { from_id: Text, to_id: Text }
 
-pub type Act = registered | flags_changed | uploaded | decided(Ruling) | withdrawn
+pub type Act =
+  | registered
+  | flags_changed
+  | uploaded
+  | decided(Ruling)
+  | withdrawn
+  | handed_over(Handover)
 
 // `by` is the address that `by_id` had then. The last three fields are as they stood just after.
 pub data Entry {
@@ -29,7 +36,15 @@ pub fn Entry.is_true_of(self, was: Project?, now: Project) -> Bool {
     and (@act is :flags_changed) == (now.flags != earlier.flags)
     and (@act is :uploaded) == (now.protocol != earlier.protocol)
     and (@act is :withdrawn) == (now.is_withdrawn != earlier.is_withdrawn)
+    and @explains_teacher(earlier, now)
     and Board.all.all(board => @explains_decision(board, earlier, now))
+}
+
+fn Entry.explains_teacher(self, was: Project, now: Project) -> Bool {
+  :handed_over(handover) = @act else return now.teacher_id == was.teacher_id
+  handover.from_id == was.teacher_id
+    and handover.to_id == now.teacher_id
+    and handover.from_id != handover.to_id
 }
 
 fn Entry.explains_decision(self, board: Board, was: Project, now: Project) -> Bool {

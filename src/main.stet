@@ -14,6 +14,7 @@ import server/saved_state
 import server/saved_state_disk
 import ./accounts
 import ./boards
+import ./handovers
 import ./notices
 import ./projects
 import ./protocols
@@ -28,6 +29,7 @@ const store_options: saved_state.Options = saved_state.Options {
 fn add_routes(edit router: http.Router<Text>, sender: smtp.Address) {
   accounts.add_routes(edit router)
   boards.add_routes(edit router)
+  handovers.add_routes(edit router)
   projects.add_routes(edit router)
   protocols.add_routes(edit router)
   reviews.add_routes(edit router)

@@ -187,6 +187,12 @@ pub fn Project.withdraw(edit self) {
   @is_withdrawn = true
 }
 
+pub fn Project.hand_to(edit self, teacher_id: Str) {
+  claim identical(self, Project { ..old self, teacher_id })
+
+  @teacher_id = teacher_id
+}
+
 pub type Refusal = own_project | not_required | not_current | already_sent_back
 
 fn Project.refusal(self, board: Board, decision: Decision) -> Refusal? {

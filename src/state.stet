@@ -7,7 +7,7 @@ import server/http { SignedIn }
 import server/saved_state { Tx }
 import server/store
 import ./hazards { Board, Hazard }
-import ./history { Act, Entry }
+import ./history { Act, Entry, Handover }
 import ./notices
 import ./project { Project, Status }
 
@@ -92,6 +92,27 @@ pub State is saved_state.Stored {
       by_teacher,
     )
     proved require kept_by_teacher
+
+    // The rules on entries see to it that such a change is recorded as a handover.
+    handed_by_organizer = projects.all_changes(before.projects, (_, was, now) => {
+      earlier = was else return true
+      later = now else return true
+      later.teacher_id == earlier.teacher_id or tx.role >= organizer_role
+    })
+
+    kept_handed_by_organizer =
+      tx.keeps_rule("only the organizer hands a project over", handed_by_organizer)
+    proved require kept_handed_by_organizer
+
+    only_teacher_moves = projects.all_changes(before.projects, (_, was, now) => {
+      earlier = was else return true
+      later = now else return true
+      later.teacher_id == earlier.teacher_id or has_same_review(earlier, later)
+    })
+
+    kept_only_teacher_moves =
+      tx.keeps_rule("a handover changes no flags, file, decisions or status", only_teacher_moves)
+    proved require kept_only_teacher_moves
 
     none_removed = projects.all_changes(before.projects, (_, _, now) => now is not none)
     kept_none_removed = tx.keeps_rule("no project is ever removed", none_removed)
@@ -203,14 +224,22 @@ pub State is saved_state.Stored {
   }
 }
 
-// Whether `user_id` may take a project from `was` to `now`, leaving its decisions aside.
+// Whether `user_id` may take a project from `was` to `now`, leaving aside its decisions and
+// handovers.
 fn is_by_teacher(user_id: Str, was: Project?, now: Project?) -> Bool {
   earlier = was else return now?.teacher_id == user_id
   later = now else return earlier.teacher_id == user_id
   is_same_plan = later.flags == earlier.flags
     and later.protocol == earlier.protocol
     and later.is_withdrawn == earlier.is_withdrawn
-  later.teacher_id == earlier.teacher_id and (is_same_plan or earlier.teacher_id == user_id)
+  is_same_plan or earlier.teacher_id == user_id
+}
+
+fn has_same_review(was: Project, now: Project) -> Bool {
+  now.flags == was.flags
+    and now.protocol == was.protocol
+    and now.decisions == was.decisions
+    and now.status() == was.status()
 }
 
 // A decision comes into force only by one of the board's reviewers, and otherwise ends only when
@@ -251,6 +280,25 @@ pub fn State.save_project(edit self, tx: Tx, id: Str, project: Project, act: Act
 
   // A decision that repeats the last in the same instant changes nothing, but is still an entry.
   if was != project or act is :decided(_) { @add_entry(tx, id, project, act) }
+}
+
+// Passes a teacher's projects to another, and returns their ids, oldest first. Those that are
+// withdrawn stay, since they never change.
+pub fn State.hand_over(edit self, tx: Tx, handover: Handover) -> List<Text> {
+  require handover.from_id != handover.to_id
+
+  if tx.role < organizer_role { fail error.forbidden() }
+  var moved = List<Text>()
+  for id in @projects.all_with_key(it => it.teacher, handover.from_id).keys() {
+    var project = @projects.get(id) else panic("an index has only rows that are there")
+    if project.is_withdrawn { continue }
+    project.hand_to(handover.to_id)
+    @projects.put(id, project)
+    @add_entry(tx, id, project, :handed_over(handover))
+    moved.push(id)
+  }
+
+  moved
 }
 
 fn State.replace_project(edit self, id: Str, was: Project, now: Project) {

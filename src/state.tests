@@ -86,6 +86,38 @@ test "only its teacher adds, changes or withdraws a project" {
   expect not is_allowed(user, state => state.projects.put("p", project_of("bo")))
 }
 
+fn handed_to_bo(take project: Project) -> Project {
+  project.hand_to("bo")
+  project
+}
+
+test "only the organizer hands a project over, and never one that's withdrawn" {
+  (user, role) = (each("ann", "bo", "olga"), each(0, organizer_role))
+  expect is_allowed(user, state => state.projects.put("p", handed_to_bo(project_of("ann"))), role)
+    == (role == organizer_role)
+  expect not is_allowed(
+    user,
+    state => state.projects.put("withdrawn", handed_to_bo(withdrawn())),
+    role,
+  )
+}
+
+// Each of these organizers could make the other change by itself.
+test "a handover can't also change a project's flags, file, decisions or status" {
+  var unflagged = project_of("ann"), revised = project_of("ann")
+  unflagged.set_flags(Set())
+  revised.upload(fake_file("revised plan"), Moment.epoch())
+  for (user, now) in [
+    ("ann", unflagged),
+    ("ann", revised),
+    ("ann", withdrawn()),
+    ("rae", approved(:animal_care, "rae")),
+  ] {
+    expect is_allowed(user, state => state.revise("p", now), organizer_role)
+    expect not is_allowed(user, state => state.revise("p", handed_to_bo(now)), organizer_role)
+  }
+}
+
 test "not even its teacher removes a project, or changes one that's withdrawn" {
   var revised = withdrawn()
   revised.upload(fake_file("revised plan"), Moment.epoch())
@@ -176,11 +208,11 @@ test "a change can't alter a queue and leave its version as it was" {
 }
 
 // Returns whether the rules let `user_id` change "p" to `now`, and add these numbered entries.
-fn may_record(user_id: Str, now: Project, entries: [(Int, Entry)]) -> Bool {
+fn may_record(user_id: Str, now: Project, entries: [(Int, Entry)], role: Int = 0) -> Bool {
   broken_rule(user_id, state => {
     state.revise("p", now)
     for (number, entry) in entries { state.history.put(("p", number), entry) }
-  }) is none
+  }, role) is none
 }
 
 test "a change adds exactly one entry, under the next number, and leaves the others alone" {
@@ -199,17 +231,20 @@ test "an entry has the kind of its change, and there's none without a change" {
   unflagged.set_flags(Set())
   revised.upload(fake_file("revised plan"), Moment.epoch())
   approval = Act.decided(Ruling { board: :animal_care, verdict: :approve, comment: "" })
+  handover = Act.handed_over(Handover { from_id: "ann", to_id: "bo" })
   changes: List<(Text, Project, Act?)> = [
     ("ann", unflagged, :flags_changed),
     ("ann", revised, :uploaded),
     ("ann", withdrawn(), :withdrawn),
     ("rae", approved(:animal_care, "rae"), approval),
+    ("olga", project_of("bo"), handover),
     ("ann", project_of("ann"), none),
   ]
 
   for (user, now, true_act) in changes {
-    for act in [Act.registered, :flags_changed, :uploaded, :withdrawn, approval] {
-      expect may_record(user, now, [(2, entry_for(now, act, user))]) == (true_act == act)
+    role = if user == "olga" { organizer_role } else { 0 }
+    for act in [Act.registered, :flags_changed, :uploaded, :withdrawn, approval, handover] {
+      expect may_record(user, now, [(2, entry_for(now, act, user))], role) == (true_act == act)
     }
   }
 }
@@ -230,6 +265,14 @@ test "an entry can't misstate who, when, how the project stood or what was decid
   ] {
     expect not may_record("rae", now, [(2, untrue)])
   }
+}
+
+test "a handover's entry can't misstate either teacher" {
+  (from_id, to_id) = (each("ann", "bo", "cy"), each("ann", "bo", "cy"))
+  now = project_of(each("ann", "bo"))
+  entry = entry_for(now, :handed_over(Handover { from_id, to_id }), "olga")
+  expect may_record("olga", now, [(2, entry)], organizer_role)
+    == (from_id == "ann" and to_id == "bo" and now.teacher_id == "bo")
 }
 
 // src/notices.stet keeps its queue private, so this reads it by its saved name.

@@ -106,7 +106,8 @@ pub fn of_project(id: Str, project: Project) -> ProjectView {
   }
 }
 
-// The last three fields are left out unless it's a decision.
+// `board`, `verdict` and `comment` are left out unless it's a decision, and the last two fields
+// unless it's a handover.
 pub data EntryView {
   number: Int,
   at: Moment,
@@ -119,16 +120,19 @@ pub data EntryView {
   board: Board??,
   verdict: Verdict??,
   comment: Text??,
+  from_id: Text??,
+  to_id: Text??,
 }
 
 pub EntryView is Json { writes_null = true }
 
 table kind_of(act: Act) -> Str {
-  :registered    => "registered"
-  :flags_changed => "flags_changed"
-  :uploaded      => "uploaded"
-  :decided(_)    => "decided"
-  :withdrawn     => "withdrawn"
+  :registered     => "registered"
+  :flags_changed  => "flags_changed"
+  :uploaded       => "uploaded"
+  :decided(_)     => "decided"
+  :withdrawn      => "withdrawn"
+  :handed_over(_) => "handed_over"
 }
 
 fn of_entry(number: Int, entry: Entry) -> EntryView {
@@ -149,14 +153,23 @@ fn of_entry(number: Int, entry: Entry) -> EntryView {
     board: none,
     verdict: none,
     comment: none,
+    from_id: none,
+    to_id: none,
   }
 
-  :decided(ruling) = entry.act else return view
-  EntryView {
-    ..view,
-    board: some(ruling.board),
-    verdict: some(ruling.verdict),
-    comment: some(Text(ruling.comment)),
+  match entry.act {
+    :decided(ruling) => EntryView {
+      ..view,
+      board: some(ruling.board),
+      verdict: some(ruling.verdict),
+      comment: some(Text(ruling.comment)),
+    }
+    :handed_over(handover) => EntryView {
+      ..view,
+      from_id: some(handover.from_id),
+      to_id: some(handover.to_id),
+    }
+    :registered | :flags_changed | :uploaded | :withdrawn => view
   }
 }
 

@@ -1,0 +1,98 @@
+import json
+import server/scenarios { anonymous }
+import ./helpers {
+  decide, hash_of, id_of, join, new_project, organizer, reviewer, send_invitation, set_flags,
+  upload, with_server,
+}
+
+with scenarios
+
+test "a handover changes only a project's teacher, and its entry names both" {
+  with_server(() => {
+    (olga, ann, bo) = (organizer(), join("ann"), join("bo"))
+    (ann_id, bo_id) = (id_of(ann), id_of(bo))
+    path = new_project(ann, ["animals"])
+    _ = upload(ann, path, "one")
+    before = decide(reviewer("rae", "animal_care"), path, "animal_care", "approve", "one")
+    expect helpers.hand_over(olga, ann_id, bo_id).body
+      == json.object().put("moved", [before.text_at("id")]).finish()
+    expect bo.get(path).body == before.body.replace(ann_id, bo_id)
+
+    entries = bo.get("{path}/history")
+    expect entries.json_at("items.3")
+      == json.object()
+        .put("number", 4)
+        .put("at", entries.text_at("items.3.at"))
+        .put("by_id", id_of(olga))
+        .put("by", "olga@example.com")
+        .put("kind", "handed_over")
+        .put("hazards", ["animals"])
+        .put("sha256", hash_of("one"))
+        .put("status", "cleared")
+        .put("from_id", ann_id)
+        .put("to_id", bo_id)
+        .finish()
+    expect set_flags(ann, path, []).status() == 404
+    expect set_flags(bo, path, []).status() == 200
+  })
+}
+
+test "a withdrawn project stays with its teacher, and gains no entry" {
+  with_server(() => {
+    (olga, ann, bo) = (organizer(), join("ann"), join("bo"))
+    (gone, kept) = (new_project(ann, []), new_project(ann, []))
+    _ = ann.delete(gone)
+    before = [ann.get(gone).body, ann.get("{gone}/history").body]
+    reply = helpers.hand_over(olga, id_of(ann), id_of(bo))
+    expect reply.int_at("moved.size") == 1 and "/projects/{reply.text_at("moved.0")}" == kept
+    expect [ann.get(gone).body, ann.get("{gone}/history").body] == before
+    expect bo.get(gone).status() == 404
+  })
+}
+
+test "a handover is refused first for its caller, then for its path, and then for its body" {
+  with_server(() => {
+    (olga, ann) = (organizer(), join("ann"))
+    for body in [`{"to":"nobody"}`, `{"to":""}`, `{"to":7}`, `{}`, ""] {
+      expect anonymous().post("/people/nobody/handover", body).status() == 401
+      expect ann.post("/people/nobody/handover", body).status() == 403
+      expect olga.post("/people/nobody/handover", body).status() == 404
+      expect olga.post("/people/{id_of(olga)}/handover", body).status() == 400
+    }
+
+    // That holds even though Ann has nothing to move.
+    ann_id = id_of(ann)
+    for to_id in ["", "ann@example.com", ann_id, "x".repeat(60_000)] {
+      expect helpers.hand_over(olga, ann_id, to_id).text_at("error") == "bad_teacher"
+    }
+  })
+}
+
+test "projects can go to an invitee, to the organizer, and back to their first teacher" {
+  with_server(() => {
+    (olga, ann) = (organizer(), join("ann"))
+    path = new_project(ann, [])
+    ids = [id_of(ann), send_invitation(olga, "bo").text_at("id"), id_of(olga), id_of(ann)]
+    for i in 1..ids.size {
+      expect helpers.hand_over(olga, ids[i - 1], ids[i]).int_at("moved.size") == 1
+      expect olga.get(path).text_at("teacher_id") == ids[i]
+    }
+
+    expect upload(ann, path, "one").status() == 200
+  })
+}
+
+test "a new teacher's own send-back stands until she revises the file" {
+  with_server(() => {
+    (ann, rae, rob) = (join("ann"), reviewer("rae", "animal_care"), reviewer("rob", "animal_care"))
+    path = new_project(ann, ["animals"])
+    _ = upload(ann, path, "one")
+    _ = decide(rae, path, "animal_care", "send_back", "one")
+    _ = helpers.hand_over(organizer(), id_of(ann), id_of(rae))
+    expect decide(rae, path, "animal_care", "approve", "one").text_at("error") == "own_project"
+    expect decide(rob, path, "animal_care", "approve", "one").text_at("error")
+      == "already_sent_back"
+    _ = upload(rae, path, "two")
+    expect decide(rob, path, "animal_care", "approve", "two").text_at("status") == "cleared"
+  })
+}
