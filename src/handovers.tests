@@ -1,8 +1,8 @@
 import json
-import server/scenarios { anonymous }
+import server/scenarios { anonymous, move_clock }
 import ./helpers {
-  decide, hash_of, id_of, join, new_project, organizer, reviewer, send_invitation, set_flags,
-  upload, with_server,
+  decide, hash_of, id_of, join, new_project, organizer, register, reviewer, send_invitation,
+  set_flags, upload, with_server,
 }
 
 with scenarios
@@ -94,5 +94,53 @@ test "a new teacher's own send-back stands until she revises the file" {
       == "already_sent_back"
     _ = upload(rae, path, "two")
     expect decide(rob, path, "animal_care", "approve", "two").text_at("status") == "cleared"
+  })
+}
+
+test "a handover may fill the new teacher's 1,000, counting her withdrawn ones, and frees the old one's" {
+  set_time_limit(120s)
+  with_server(() => {
+    (olga, ann, bo) = (organizer(), join("ann"), join("bo"))
+    (ann_id, bo_id) = (id_of(ann), id_of(bo))
+    _ = bo.delete(new_project(bo, []))
+    paths = List.filled_by(1_000, _ => new_project(ann, []))
+    refused = helpers.hand_over(olga, ann_id, bo_id)
+    expect refused.status() == 409 and refused.text_at("error") == "conflict"
+    expect refused.contains("the new teacher would have too many projects")
+    expect bo.get("/projects").int_at("items.size") == 0
+
+    _ = ann.delete(paths[0])
+    expect register(ann, []).status() == 409
+    expect helpers.hand_over(olga, ann_id, bo_id).int_at("moved.size") == 999
+    expect register(bo, []).status() == 409
+    expect register(ann, []).status() == 201
+  })
+}
+
+test "each project that moves is one of the organizer's changes, and they move together or not at all" {
+  set_time_limit(120s)
+  with_server(() => {
+    (olga, ann, bo) = (organizer(), join("ann"), join("bo"))
+    (ann_id, bo_id) = (id_of(ann), id_of(bo))
+    paths = List.filled_by(100, _ => new_project(ann, []))
+    for i in 0..29 {
+      (from_id, to_id) = if i % 2 == 0 { (ann_id, bo_id) } else { (bo_id, ann_id) }
+      expect helpers.hand_over(olga, from_id, to_id).int_at("moved.size") == 100
+    }
+
+    extra = new_project(bo, [])
+    refused = helpers.hand_over(olga, bo_id, ann_id)
+    expect refused.status() == 409 and refused.contains("too many changes")
+    expect ann.get("/projects").int_at("items.size") == 0
+    expect bo.get("{paths[0]}/history").int_at("items.size") == 30
+
+    // The refusal used none of her changes, and moving nothing needs none.
+    _ = bo.delete(extra)
+    expect helpers.hand_over(olga, bo_id, ann_id).int_at("moved.size") == 100
+    expect helpers.hand_over(olga, bo_id, ann_id).body == `{"moved":[]}`
+    expect register(olga, []).status() == 409
+    expect helpers.hand_over(olga, ann_id, bo_id).status() == 409
+    move_clock(24h)
+    expect helpers.hand_over(olga, ann_id, bo_id).status() == 200
   })
 }

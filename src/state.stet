@@ -298,6 +298,11 @@ pub fn State.hand_over(edit self, tx: Tx, handover: Handover) -> List<Text> {
     moved.push(id)
   }
 
+  // The rules would refuse this too, but would tell the organizer that she has too many herself.
+  if @projects.count_by(it => it.teacher, handover.to_id) > max_projects_per_teacher {
+    fail error.conflict("the new teacher would have too many projects")
+  }
+
   moved
 }
 
