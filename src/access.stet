@@ -42,6 +42,12 @@ pub fn State.project_for(self, caller: SignedIn<Text>, id: Str) -> Project {
   error.found(@project_seen_by(caller.id, caller.role, id))
 }
 
+// A repeat under an idempotency key is sent its first reply without running the change, and the
+// caller may have lost sight of the project since. So a write whose reply shows one calls this too.
+pub fn check_still_visible(request: Request, caller: SignedIn<Text>, id: Str) {
+  _ = database.read(request, state => state.project_for(caller, id))
+}
+
 // Returns a project for its teacher to change.
 pub fn State.own_project(self, caller: SignedIn<Text>, tx: Tx, id: Str) -> Project {
   claim succeeds

@@ -1,5 +1,5 @@
 import json
-import server/scenarios { anonymous, move_clock }
+import server/scenarios { Reply, TestClient, anonymous, move_clock }
 import ./helpers {
   decide, hash_of, id_of, join, new_project, organizer, register, reviewer, send_invitation,
   set_flags, upload, with_server,
@@ -142,5 +142,45 @@ test "each project that moves is one of the organizer's changes, and they move t
     expect helpers.hand_over(olga, ann_id, bo_id).status() == 409
     move_clock(24h)
     expect helpers.hand_over(olga, ann_id, bo_id).status() == 200
+  })
+}
+
+// Sends each of a teacher's writes under a key of its own, so a second call repeats them.
+fn keyed_writes(teacher: TestClient, path: Str) -> List<Reply> {
+  [
+    register(teacher.with_header("idempotency-key", "register"), ["animals"]),
+    set_flags(teacher.with_header("idempotency-key", "flag"), path, ["animals"]),
+    upload(teacher.with_header("idempotency-key", "upload"), path, "one"),
+  ]
+}
+
+test "an old teacher's repeated write shows her the project only if she may still see it" {
+  board = each("animal_care", "human_subjects")
+  with_server(() => {
+    (olga, ann, bo) = (organizer(), reviewer("ann", board), join("bo"))
+    path = new_project(ann, [])
+    firsts = keyed_writes(ann, path)
+    _ = helpers.hand_over(olga, id_of(ann), id_of(bo))
+    for i, repeat in keyed_writes(ann, path) {
+      if board == "animal_care" {
+        expect repeat.status() == firsts[i].status() and repeat.body == firsts[i].body
+      } else {
+        expect repeat.status() == 404 and repeat.body == ann.get("/projects/none").body
+      }
+    }
+
+    expect olga.get("/projects").int_at("items.size") == 2
+    expect bo.get("{path}/history").int_at("items.size") == 4
+  })
+}
+
+test "a repeated handover gets its first reply, and doesn't move a newer project" {
+  with_server(() => {
+    (olga, ann, bo) = (organizer().with_header("idempotency-key", "once"), join("ann"), join("bo"))
+    _ = new_project(ann, [])
+    first = helpers.hand_over(olga, id_of(ann), id_of(bo))
+    newer = new_project(ann, [])
+    expect helpers.hand_over(olga, id_of(ann), id_of(bo)).body == first.body
+    expect ann.get(newer).status() == 200
   })
 }

@@ -4,7 +4,7 @@ import server/http { Created, Reply, Request, Response, SignedIn }
 import server/verbs { Verbs }
 import ./hazards { Hazard }
 import ./project { Name, Project, Status }
-import ./state { Filter, database }
+import ./state { Filter, check_still_visible, database }
 import ./views { EntryView, Page, PageSize, Paging, ProjectView }
 
 pub fn add_routes(edit router: http.Router<Text>) {
@@ -49,19 +49,30 @@ fn list_history(
 
 // `hazards` has no default, so that a client can't skip a review by forgetting it.
 data NewProject is Json { title: Name, student: Name, hazards: List<Hazard> }
+data Registered is Json { id: Text }
 
 fn create(caller: SignedIn<Text>, request: Request, new: NewProject) -> Response {
-  database.write(request, caller, (state, tx) => {
+  response = database.write(request, caller, (state, tx) => {
     id = tx.new_id()
     project = Project(tx.user_id, new.title, new.student, Set.of(new.hazards))
     state.add_project(tx, id, project)
     Created(views.of_project(id, project)).respond()
   })
+
+  // Only the first reply says which project a repeat is about.
+  if response.is_repeat and response.status == 201 {
+    body = response.bytes()?.utf8() else panic("a 201 has a body")
+    first = json.try_decode<Registered>(body) else panic("a 201 shows the project")
+    check_still_visible(request, caller, first.id)
+  }
+
+  response
 }
 
 data NewHazards is Json { hazards: List<Hazard> }
 
 fn set_hazards(caller: SignedIn<Text>, request: Request, id: Str, new: NewHazards) -> Response {
+  check_still_visible(request, caller, id)
   database.write(request, caller, (state, tx) => {
     var project = state.own_project(caller, tx, id)
     project.set_flags(Set.of(new.hazards))

@@ -4,7 +4,7 @@ import server/attachments
 import server/http { Request, SignedIn }
 import server/rules
 import server/verbs { Verbs }
-import ./state { database }
+import ./state { check_still_visible, database }
 import ./views
 
 const max_protocol_bytes = 25 << 20
@@ -17,6 +17,7 @@ pub fn add_routes(edit router: http.Router<Text>) {
 }
 
 fn upload(caller: SignedIn<Text>, edit out: http.Stream, id: Str, request: Request) {
+  check_still_visible(request, caller, id)
   attachments.receive_only(
     [:pdf],
     request,

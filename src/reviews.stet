@@ -7,7 +7,7 @@ import server/verbs { Verbs }
 import ./hazards { Board }
 import ./history { Ruling }
 import ./project { Comment, Decision, Project, Refusal, Verdict }
-import ./state { database }
+import ./state { check_still_visible, database }
 import ./views { Page, Paging, ProjectView }
 
 pub fn add_routes(edit router: http.Router<Text>) {
@@ -45,10 +45,7 @@ fn record_decision(
   board: Board,
   new: NewDecision,
 ) -> Response {
-  // A repeat under an idempotency key is sent its first reply without running the change, and the
-  // reviewer may have lost sight of the project since.
-  _ = database.read(request, state => state.project_for(caller, id))
-
+  check_still_visible(request, caller, id)
   database.write(request, caller, (state, tx) => {
     // What's recorded is what the reviewer sent, so it's never of a file that came after they read.
     claim before Project.decide(_, decider, recorded) {

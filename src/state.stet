@@ -3,7 +3,7 @@ part access, privacy
 
 import error
 import server/attachments { File }
-import server/http { SignedIn }
+import server/http { Request, SignedIn }
 import server/saved_state { Tx }
 import server/store
 import ./hazards { Board, Hazard }
