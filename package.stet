@@ -11,4 +11,5 @@ limits src/main.stet
   nobody may use saved_state.Tx.skip_proof
   // These don't ask who is calling, so they're not for routes.
   only src/state, src/notices may use src/state.State.project_seen_by
+  only src/state, src/notices may use src/state.State.teacher_of
   only src/state may use src/state.State.whole_queue

@@ -34,6 +34,8 @@ pub fn State.project_seen_by(self, person_id: Str, role: Int, id: Str) -> Projec
   if @may_see(person_id, role, project) { project } else { none }
 }
 
+pub fn State.teacher_of(self, id: Str) -> Text? { @projects.get(id)?.teacher_id }
+
 // A project that the caller may not see gets 404, as if it didn't exist.
 pub fn State.project_for(self, caller: SignedIn<Text>, id: Str) -> Project {
   claim succeeds == @shows(caller.id, caller.role, id)

@@ -222,11 +222,18 @@ pub fn send_queued(sender: smtp.Address) {
   Notices {}.run_calls(database, :one_peer, job => send(sender, job), options)
 }
 
+// The project may have been handed over while its teacher's notice was waiting.
+fn Notice.current_recipient(self, state: State) -> Text {
+  if @board is not none or not @dropped.is_empty() { return @recipient_id }
+  state.teacher_of(@project_id) else @recipient_id
+}
+
 // Jobs run in any order, so a notice says where the project stands as it's sent. Otherwise a
 // delayed "cleared" could arrive after the news that it no longer is.
 fn send(sender: smtp.Address, job: jobs.Job<Notice>) {
   (notice, state) = (job.value, database.state())
-  recipient = database.members().get(notice.recipient_id) else panic("members aren't removed")
+  recipient =
+    database.members().get(notice.current_recipient(state)) else panic("members aren't removed")
   if recipient.disabled { return }
   if notice.board is some(board) and not state.sits_on(board, recipient.id) { return }
 

@@ -3,7 +3,8 @@ import server/scenarios {
   Checkpoint, Reply, checkpoint, last_as_reply, power_loss, set_peer, start, wait,
 }
 import ./helpers {
-  address_of, decide, id_of, join, new_project, organizer, reviewer, set_flags, upload, with_server,
+  address_of, decide, hand_over, id_of, join, new_project, organizer, reviewer, set_flags, upload,
+  with_server,
 }
 
 with scenarios
@@ -14,7 +15,7 @@ fn mails_after(step: fn()) -> List<Text> {
   step()
   wait(5s)
   var mails = List<Text>()
-  for name in ["ann", "hal", "olga", "rae", "rob"] {
+  for name in ["ann", "bo", "hal", "olga", "rae", "rob"] {
     for call in since.outgoing_calls("MAIL {address_of(name)}") {
       mails.push("{name} {last_as_reply([call]).header("subject").trim_suffix(" Mazes by ann")}")
     }
@@ -355,5 +356,25 @@ test "an organizer who is also the teacher and on the board gets all three mails
       "olga [cleared] Mazes by olga",
       "rae [animal-care board: not required] Mazes by olga",
     ]
+  })
+}
+
+test "a teacher's notice that's still waiting at a handover goes to the new teacher alone" {
+  has_left = each(false, true)
+  with_server(() => {
+    (olga, ann, bo, rae) = (organizer(), join("ann"), join("bo"), reviewer("rae", "animal_care"))
+    (ann_id, path) = (id_of(ann), new_project(ann, ["animals"]))
+    _ = upload(ann, path, "one")
+    wait(5s)
+
+    set_peer("smtp", :down)
+    _ = decide(rae, path, "animal_care", "send_back", "one")
+    expect hand_over(olga, ann_id, id_of(bo)).status() == 200
+    if has_left { _ = olga.patch("/people/{ann_id}", `{"disabled":true}`) }
+    wait(1m)
+    expect mails_after(() => {
+      set_peer("smtp", :ok)
+      wait(15m)
+    }) == ["bo [sent back]", "rae [animal-care board: sent back]"]
   })
 }
