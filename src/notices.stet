@@ -131,7 +131,7 @@ pub fn queue(state: State, edit tx: Tx, id: Str, was: Project?, now: Project) {
   claim before add_job(_, owner, notice) {
     notice.project_id == id
       and is_owed(state, was, now, notice.recipient_id, notice.board)
-      and now.teacher_id == owner
+      and now.registered_by() == owner
   }
 
   claim every (person_id, board) in recipients(state, was, now) {
@@ -151,7 +151,7 @@ pub fn queue(state: State, edit tx: Tx, id: Str, was: Project?, now: Project) {
   event = event_between(was, now)
   for (recipient_id, board) in recipients(state, was, now) {
     notice = Notice { recipient_id, board, project_id: id, title: now.title, event }
-    add_job(edit tx, now.teacher_id, notice)
+    add_job(edit tx, now.registered_by(), notice)
   }
 }
 
@@ -169,7 +169,7 @@ fn newly_dropped(was: Project?, now: Project) -> List<Board> {
 pub fn queue_for_organizers(edit tx: Tx, id: Str, was: Project?, now: Project) {
   claim before add_job(_, owner, notice) {
     notice.project_id == id
-      and owner == now.teacher_id
+      and owner == now.registered_by()
       and notice.dropped == newly_dropped(was, now)
       and not notice.dropped.is_empty()
       and any member in (old tx).members.list().items {
@@ -198,12 +198,12 @@ pub fn queue_for_organizers(edit tx: Tx, id: Str, was: Project?, now: Project) {
       dropped: copy dropped,
     }
 
-    add_job(edit tx, now.teacher_id, notice)
+    add_job(edit tx, now.registered_by(), notice)
   }
 }
 
-// The jobs are all the teacher's, so that one busy teacher doesn't delay the others' mail, and so
-// that `send_queued` can keep a project's mail in order.
+// A project's jobs are all its first teacher's, so that one busy teacher doesn't delay the others'
+// mail, and so that `send_queued` can keep a project's mail in order, even across a handover.
 inline fn add_job(edit tx: Tx, teacher_id: Str, notice: Notice) {
   claim jobs.Queue.add called
 
@@ -217,7 +217,7 @@ inline fn add_job(edit tx: Tx, teacher_id: Str, notice: Notice) {
 
 // Sends the queued notices until the server stops.
 pub fn send_queued(sender: smtp.Address) {
-  // Each teacher's go one at a time, or a slow notice could be overtaken by newer news.
+  // Each owner's go one at a time, or a slow notice could be overtaken by newer news.
   options = jobs.Options { max_concurrent_per_owner: 1 }
   Notices {}.run_calls(database, :one_peer, job => send(sender, job), options)
 }

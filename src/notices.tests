@@ -378,3 +378,27 @@ test "a teacher's notice that's still waiting at a handover goes to the new teac
     }) == ["bo [sent back]", "rae [animal-care board: sent back]"]
   })
 }
+
+test "a slow 'approved' doesn't arrive after the news of a new teacher's revision" {
+  set_time_limit(120s)
+  with_server(() => {
+    (olga, ann, bo, rae) = (organizer(), join("ann"), join("bo"), reviewer("rae", "animal_care"))
+    (ann_id, bo_id, olga_id) = (id_of(ann), id_of(bo), id_of(olga))
+    path = new_project(ann, ["animals"])
+    _ = upload(ann, path, "one")
+    _ = hand_over(olga, ann_id, olga_id)
+    wait(5s)
+    since = checkpoint()
+    simulate(only: [:slow], () => {
+      _ = decide(rae, path, "animal_care", "approve", "one")
+      wait(1s)
+      _ = hand_over(olga, olga_id, bo_id)
+      _ = upload(bo, path, "two")
+      wait(1s)
+    })
+
+    wait(2m)
+    expect last_subject(since, "rae") == "[animal-care board: approval needed] Mazes by ann"
+    expect last_subject(since, "bo") == "[in review] Mazes by ann"
+  })
+}

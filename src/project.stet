@@ -35,6 +35,7 @@ pub type Project {
   pub readonly protocol: Protocol? = none,
   pub readonly decisions: Map<Board, Decision> = Map(),  // each board's latest
   pub readonly is_withdrawn: Bool = false,
+  pub readonly first_teacher_id: Text? = none,  // none until it's handed over
 }
 
 pub Project is store.Row
@@ -46,6 +47,8 @@ pub fn Project.new(teacher_id: Str, title: Name, student: Name, flags: Set<Hazar
 
   Project { teacher_id, title, student, flags }
 }
+
+pub fn Project.registered_by(self) -> Text { @first_teacher_id else @teacher_id }
 
 // ## Where a project stands
 
@@ -188,8 +191,10 @@ pub fn Project.withdraw(edit self) {
 }
 
 pub fn Project.hand_to(edit self, teacher_id: Str) {
-  claim identical(self, Project { ..old self, teacher_id })
+  claim identical(self, Project { ..old self, teacher_id, first_teacher_id: @first_teacher_id })
+  claim @registered_by() == (old self).registered_by()
 
+  @first_teacher_id = @registered_by()
   @teacher_id = teacher_id
 }
 

@@ -141,10 +141,13 @@ pub State is saved_state.Stored {
     same_names = projects.all_changes(before.projects, (_, was, now) => {
       earlier = was else return true
       later = now else return true
-      later.title == earlier.title and later.student == earlier.student
+      later.title == earlier.title
+        and later.student == earlier.student
+        and later.registered_by() == earlier.registered_by()
     })
 
-    kept_same_names = tx.keeps_rule("a project's title and student never change", same_names)
+    kept_same_names =
+      tx.keeps_rule("a project's title, student and first teacher never change", same_names)
     proved require kept_same_names
 
     by_board = projects.all_changes(before.projects, (_, was, now) => {

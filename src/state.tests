@@ -102,6 +102,10 @@ test "only the organizer hands a project over, and never one that's withdrawn" {
   )
 }
 
+test "a handover can't forget who registered a project" {
+  expect not is_allowed("olga", state => state.projects.put("p", project_of("bo")), organizer_role)
+}
+
 // Each of these organizers could make the other change by itself.
 test "a handover can't also change a project's flags, file, decisions or status" {
   var unflagged = project_of("ann"), revised = project_of("ann")
@@ -237,7 +241,7 @@ test "an entry has the kind of its change, and there's none without a change" {
     ("ann", revised, :uploaded),
     ("ann", withdrawn(), :withdrawn),
     ("rae", approved(:animal_care, "rae"), approval),
-    ("olga", project_of("bo"), handover),
+    ("olga", handed_to_bo(project_of("ann")), handover),
     ("ann", project_of("ann"), none),
   ]
 
@@ -269,7 +273,7 @@ test "an entry can't misstate who, when, how the project stood or what was decid
 
 test "a handover's entry can't misstate either teacher" {
   (from_id, to_id) = (each("ann", "bo", "cy"), each("ann", "bo", "cy"))
-  now = project_of(each("ann", "bo"))
+  now = each(project_of("ann"), handed_to_bo(project_of("ann")))
   entry = entry_for(now, :handed_over(Handover { from_id, to_id }), "olga")
   expect may_record("olga", now, [(2, entry)], organizer_role)
     == (from_id == "ann" and to_id == "bo" and now.teacher_id == "bo")
