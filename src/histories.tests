@@ -3,7 +3,7 @@
 import json { Json }
 import server/scenarios { OpenStream, Reply, TestClient, checkpoint, kill, start, wait }
 import ./helpers {
-  address_of, decide, hash_of, id_of, join, organizer, pdf, register, set_flags, upload,
+  address_of, decide, hand_over, hash_of, id_of, join, organizer, pdf, register, set_flags, upload,
   with_server,
 }
 import ./model { Edit, Entry, Fair, Flag, Line, Panel, Person, Plan, Vote }
@@ -35,6 +35,8 @@ data ShownLine is Json {
   status: Text,
   board: Text?,
   verdict: Text?,
+  from_id: Text?,
+  to_id: Text?,
 }
 
 data ShownPage<T> { items: List<T>, next: Text? }
@@ -70,6 +72,7 @@ fn read_all<T: Json + Copy + Owned>(client: TestClient, path: Str, filter: Str =
 // ## Taking a step on the server and in the model
 
 // A history has three projects at a time. A slot keeps its project's id after it's withdrawn.
+// `teacher` is who registers it.
 table Slot | teacher: Person {
   first    | :ann
   second   | :ann
@@ -85,6 +88,8 @@ type Action =
   | send_back(Panel, u8)
   | withdraw_or_register(Set<Flag>)
   | toggle_seat(Panel, Person)
+  | hand_to(Person)
+  | try_handover(Person, Person, Person)
   | try_edit(Person, Edit)
   | try_decision(Person, Panel, Vote, Plan)
   | restart
@@ -154,6 +159,13 @@ fn Run.review(edit self, id: Str, panel: Panel, nth: u8, vote: Vote) {
   @decide(reviewers[nth % reviewers.size], id, panel, vote, @fair.find(id)?.plan else :one)
 }
 
+fn Run.hand_over(edit self, by: Person, from: Person, to: Person) {
+  reply = hand_over(@client(by), @person_ids[Int(from)], @person_ids[Int(to)])
+  (status, moved) = @fair.hand_over(by, from, to)
+  expect reply.status() == status
+  if status == 200 { expect reply.json_at("moved") == json.encode(moved) }
+}
+
 fn Run.listen(edit self, panel: Panel, person: Person) {
   stream = @client(person).stream("/boards/{panel.name}/events")
   expect stream.read_for(10ms).size == 1
@@ -183,21 +195,24 @@ fn Run.restart(edit self) {
 
 fn Run.act(edit self, slot: Slot, action: Action) {
   id = @project_ids[Int(slot)]
+  teacher = @fair.find(id)?.teacher else slot.teacher
   match action {
     :toggle_flag(flag) => {
       var flags = @fair.find(id)?.flags else Set()
       if not flags.swap_remove(flag) { flags.add(flag) }
-      @edit_project(slot.teacher, id, :set_flags(flags))
+      @edit_project(teacher, id, :set_flags(flags))
     }
-    :revise(plan) => @edit_project(slot.teacher, id, :upload(plan))
+    :revise(plan) => @edit_project(teacher, id, :upload(plan))
     :approve(panel, nth) => @review(id, panel, nth, :approve)
     :send_back(panel, nth) => @review(id, panel, nth, :send_back)
     :withdraw_or_register(flags) => if @fair.find(id)?.is_withdrawn != false {
       @register(slot, flags)
     } else {
-      @edit_project(slot.teacher, id, :withdraw)
+      @edit_project(teacher, id, :withdraw)
     }
     :toggle_seat(panel, person) => @toggle_seat(panel, person)
+    :hand_to(person) => @hand_over(:olga, teacher, person)
+    :try_handover(by, from, to) => @hand_over(by, from, to)
     :try_edit(person, change) => @edit_project(person, id, change)
     :try_decision(person, panel, vote, plan) => @decide(person, id, panel, vote, plan)
     :restart => @restart()
@@ -230,6 +245,7 @@ fn Run.check_project(self, id: Str) {
     reply = @client(person).get("/projects/{id}")
     if found is some(entry) and @fair.can_see(person, entry) {
       expect json.decode<Shown>(reply.body) == shown(entry)
+      expect reply.text_at("teacher_id") == @person_ids[Int(entry.teacher)]
     } else {
       expect reply.status() == 404
     }
@@ -256,6 +272,8 @@ fn Run.shown_line(self, number: Int, line: Line) -> ShownLine {
     status: line.status,
     board: line.decided.map(((panel, _)) => Text(panel.name)),
     verdict: line.decided.map(((_, vote)) => Text(vote.name)),
+    from_id: line.handed.map(((from, _)) => @person_ids[Int(from)]),
+    to_id: line.handed.map(((_, to)) => @person_ids[Int(to)]),
   }
 }
 
@@ -287,13 +305,12 @@ fn Run.check_files(self, id: Str) {
   }
 }
 
-// A repeat gets its first reply if it's from the project's teacher, or someone who may still see
-// it. The checks that follow show that it changes nothing.
+// A repeat gets its first reply if it's from someone who may still see the project. The checks that
+// follow show that it changes nothing.
 fn Run.check_repeats(self) {
   for (by, id), first in @saved {
     reply = @send(by, id, first.write, first.key)
-    is_shown = @fair.find(id) is some(entry) and @fair.can_see(by, entry)
-    if is_shown or first.write is :project_edit(_) {
+    if @fair.find(id) is some(entry) and @fair.can_see(by, entry) {
       expect reply.status() == first.status and reply.body == first.body
     } else {
       expect reply.status() == 404
@@ -320,9 +337,14 @@ fn Run.step(edit self, slot: Slot, action: Action) {
   }
 
   @check_lists()
-  @check_project(id)
-  @check_history(id)
-  @check_files(id)
+
+  // A handover may also move other slots' projects.
+  others = @fair.entries.filter(entry => entry.id != id and earlier.find(entry.id) != entry)
+  for changed_id in [id] + others.map(entry => entry.id) {
+    @check_project(changed_id)
+    @check_history(changed_id)
+    @check_files(changed_id)
+  }
 }
 
 // Bo is both a teacher and a reviewer, and only Ann sits on no board.

@@ -12,7 +12,8 @@ pub type Person = olga | ann | bo | rae | rob
 // `number` tells a ruling from a repeat of it.
 pub data Ruling { by: Person, vote: Vote, number: Int }
 
-// A line of a project's history. `decided` is only for a decision.
+// A line of a project's history. `decided` is only for a decision, and `handed`, which has the old
+// teacher and the new one, for a handover.
 pub data Line {
   by: Person,
   kind: Text,
@@ -20,6 +21,7 @@ pub data Line {
   plan: Plan?,
   status: Text,
   decided: (Panel, Vote)?,
+  handed: (Person, Person)?,
 }
 
 // `uploaded` is the number of the change that made `plan` current, and `plans` has every one that
@@ -61,8 +63,14 @@ pub fn Entry.status(self) -> Text {
 }
 
 // Adds a line for the change that has just been made.
-pub fn Entry.note(edit self, by: Person, kind: Str, decided: (Panel, Vote)? = none) {
-  @history.push(Line { by, kind, flags: @flags, plan: @plan, status: @status(), decided })
+pub fn Entry.note(
+  edit self,
+  by: Person,
+  kind: Str,
+  decided: (Panel, Vote)? = none,
+  handed: (Person, Person)? = none,
+) {
+  @history.push(Line { by, kind, flags: @flags, plan: @plan, status: @status(), decided, handed })
 }
 
 // The boards that it no longer needs, and whose last word on it was a send-back.
@@ -132,6 +140,21 @@ pub fn Fair.decide(edit self, by: Person, id: Str, panel: Panel, vote: Vote, pla
   @entries[at].rulings[panel] = Ruling { by, vote, number: @changes }
   @entries[at].note(by, "decided", (panel, vote))
   200
+}
+
+// This one also returns the ids of the projects that move.
+pub fn Fair.hand_over(edit self, by: Person, from: Person, to: Person) -> (Int, List<Text>) {
+  if by is not :olga { return (403, []) }
+  if from == to { return (400, []) }
+  var moved = List<Text>()
+  for edit entry in @entries {
+    if entry.teacher != from or entry.is_withdrawn { continue }
+    entry.teacher = to
+    entry.note(by, "handed_over", handed: (from, to))
+    moved.push(entry.id)
+  }
+
+  (200, moved)
 }
 
 // Who is mailed as one project goes from how it was in `earlier` to how it is here, once for each
