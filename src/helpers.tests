@@ -68,6 +68,12 @@ pub fn new_project(teacher: TestClient, hazards: [Str]) -> Text {
   "/projects/{register(teacher, hazards).text_at("id")}"
 }
 
+// The same, with a title of its own.
+pub fn register_as(teacher: TestClient, title: Str, hazards: [Text]) -> Text {
+  body = json.object().put("title", title).put("student", "Sam").put("hazards", hazards)
+  "/projects/{teacher.post("/projects", body.finish()).text_at("id")}"
+}
+
 pub fn set_flags(teacher: TestClient, path: Str, hazards: [Str]) -> Reply {
   body = json.object().put("hazards", hazards.map(hazard => Text(hazard)))
   teacher.put("{path}/hazards", body.finish())
@@ -79,6 +85,7 @@ pub fn hand_over(by: TestClient, from_id: Str, to_id: Str) -> Reply {
 
 pub fn pdf(text: Str) -> Text { "%PDF-1.7\n{text}\n%%EOF\n" }
 pub fn hash_of(text: Str) -> Text { codec.hex(sha256.sha256(pdf(text))) }
+pub fn url_of(path: Str, file: Str) -> Text { "{path}/protocol/{hash_of(file)}" }
 
 // Uploads a PDF that holds this text.
 pub fn upload(teacher: TestClient, path: Str, text: Str) -> Reply {

@@ -2,7 +2,8 @@
 import json { Json }
 import server/scenarios { Checkpoint, TestClient, checkpoint, kill, last_as_reply, start, wait }
 import ./helpers {
-  decide, hash_of, id_of, join, organizer, pdf, reviewer, set_flags, upload, with_server,
+  decide, hash_of, id_of, join, organizer, pdf, register_as, reviewer, set_flags, upload, url_of,
+  with_server,
 }
 
 with scenarios
@@ -23,11 +24,6 @@ data Cast {
   mice: Text,
 }
 
-fn register_as(teacher: TestClient, title: Str, hazards: [Text]) -> Text {
-  body = json.object().put("title", title).put("student", "Sam").put("hazards", hazards)
-  "/projects/{teacher.post("/projects", body.finish()).text_at("id")}"
-}
-
 fn history(person: TestClient, path: Str, query: Str = "") -> History {
   json.decode<History>(person.get("{path}/history?{query}").body)
 }
@@ -35,8 +31,6 @@ fn history(person: TestClient, path: Str, query: Str = "") -> History {
 fn titles(person: TestClient, query: Str) -> List<Text> {
   json.decode<Listed>(person.get("/projects?{query}").body).items.map(item => item.title)
 }
-
-fn url_of(path: Str, file: Str) -> Text { "{path}/protocol/{hash_of(file)}" }
 
 fn Cast.olgas_mails(self) -> Int {
   wait(5s)
