@@ -1,6 +1,9 @@
-// A revision through the real routes, with crashes and a failing disk.
+// A revision and a handover through the real routes, with crashes and a failing disk.
 import server/scenarios { checkpoint, wait }
-import ./helpers { decide, hash_of, join, new_project, pdf, reviewer, upload, with_server }
+import ./helpers {
+  decide, hand_over, hash_of, id_of, join, new_project, organizer, pdf, reviewer, upload,
+  with_server,
+}
 
 with scenarios
 
@@ -31,6 +34,24 @@ test "whatever fails, a revision is saved whole, with its revocation, entry and 
     wait(30m, jumps: 10)
     for name in ["ann", "rae"] {
       expect since.outgoing_calls("MAIL {name}@example.com").is_empty() == not is_revised
+    }
+  })
+}
+
+test "whatever fails, a handover moves every project, each with its entry, or none" {
+  set_time_limit(120s)
+  with_server(() => {
+    (olga, ann, bo) = (organizer(), join("ann"), join("bo"))
+    (ann_id, bo_id) = (id_of(ann), id_of(bo))
+    paths = [new_project(ann, []), new_project(ann, [])]
+    reply = simulate(() => hand_over(olga, ann_id, bo_id))
+
+    wait(1m)
+    is_moved = olga.get(paths[0]).text_at("teacher_id") == bo_id
+    if reply.end is :status(200) { expect is_moved }
+    for path in paths {
+      expect olga.get(path).text_at("teacher_id") == if is_moved { bo_id } else { ann_id }
+      expect olga.get("{path}/history").int_at("items.size") == if is_moved { 2 } else { 1 }
     }
   })
 }

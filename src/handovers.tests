@@ -1,8 +1,9 @@
 import json
+import tasks
 import server/scenarios { Reply, TestClient, anonymous, move_clock }
 import ./helpers {
   decide, hash_of, id_of, join, new_project, organizer, register, reviewer, send_invitation,
-  set_flags, upload, with_server,
+  set_flags, upload, url_of, with_server,
 }
 
 with scenarios
@@ -182,5 +183,50 @@ test "a repeated handover gets its first reply, and doesn't move a newer project
     newer = new_project(ann, [])
     expect helpers.hand_over(olga, id_of(ann), id_of(bo)).body == first.body
     expect ann.get(newer).status() == 200
+  })
+}
+
+test "of handovers and changes that race, one handover wins, and the old teacher's all come before it" {
+  set_time_limit(120s)
+  with_server(() => {
+    (olga, ann, rae) = (organizer(), join("ann"), reviewer("rae", "animal_care"))
+    (ann_id, heirs) = (id_of(ann), [id_of(rae), id_of(olga)])
+    path = new_project(ann, ["animals"])
+    _ = upload(ann, path, "one")
+    replies = simulate(only: [], () => tasks.map_index(5, i => match i {
+      0 | 1 => helpers.hand_over(olga, ann_id, heirs[i])
+      2 => decide(rae, path, "animal_care", "approve", "one")
+      3 => upload(ann, path, "two")
+      else => ann.delete(path)
+    }))
+
+    var teacher_id = copy ann_id
+    entries = olga.get("{path}/history")
+    for i in 2..entries.int_at("items.size") {
+      (kind, by_id) = (entries.text_at("items.{i}.kind"), entries.text_at("items.{i}.by_id"))
+      expect (by_id == teacher_id) == (kind == "uploaded" or kind == "withdrawn")
+      if kind == "handed_over" { teacher_id = entries.text_at("items.{i}.to_id") }
+    }
+
+    winners = [0, 1].filter(i => replies[i].int_at("moved.size") == 1).map(i => heirs[i])
+    expect winners == if replies[4].status() == 204 { [] } else { [teacher_id] }
+    expect olga.get(path).text_at("teacher_id") == teacher_id
+    expect entries.int_at("items.size")
+      == 2 + winners.size + replies[2..].count(reply => reply.status() < 300)
+  })
+}
+
+test "an upload that's still arriving when its project is handed over is refused" {
+  with_server(() => {
+    (olga, ann, bo) = (organizer(), join("ann"), join("bo"))
+    (ann_id, bo_id, path) = (id_of(ann), id_of(bo), new_project(ann, []))
+    replies = tasks.map_index(2, i => {
+      if i == 0 { return upload(ann.with_slow_body(4s), path, "late") }
+      _ = tasks.sleep(2s)
+      helpers.hand_over(olga, ann_id, bo_id)
+    })
+
+    expect replies.map(reply => reply.status()) == [404, 200]
+    expect bo.get(url_of(path, "late")).status() == 404
   })
 }
