@@ -7,7 +7,10 @@ import ./history { Handover }
 import ./state { database }
 
 pub fn add_routes(edit router: http.Router<Text>) {
-  router.write("POST /people/:id/handover", hand_over)
+  // The largest handover rewrites 50 MB of projects in one change, which can take over a second.
+  router.with(http.Options { cpu: 10s }, group => {
+    group.write("POST /people/:id/handover", hand_over)
+  })
 }
 
 data NewTeacher is Json { to: Text }

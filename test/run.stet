@@ -1,14 +1,11 @@
 // Runs the largest inputs through the built server, with real sockets and files.
 import exec
-import io
 import json { Json }
 import settings
-import tasks
 import unix
 import web
-import ./built { log_in, password, start, upload }
+import ./built { join, log_in, start, upload }
 
-data Person is Json { id: Text }
 data Protocol is Json { sha256: Text }
 data Project is Json { id: Text, status: Text, protocol: Protocol? }
 data Page is Json { items: List<Project>, next: Text? }
@@ -19,27 +16,10 @@ const largest_protocol = 25 << 20
 const most_projects = 1_000
 const most_changes = 3_000
 
-// With SMTP=log, the invitation is in the log, and its code is two lines below its first.
-fn invitation_code() -> Text {
-  for _ in 0..300 {
-    log = io.read_text("server.log")
-    if log.cut_text("Use this code").1?.lines().get(2)?.words().last() is some(code)
-        and code.size >= 32 {
-      return code
-    }
-
-    _ = tasks.sleep(100ms)
-  }
-
-  panic("no invitation was mailed")
-}
-
 fn seat_reviewer(url: Url, olga: web.Client) -> web.Client {
-  id = olga.post_json<Person>("/people", `{"name":"rae@example.com"}`).id
+  (id, rae) = join(url, olga, "rae@example.com")
   _ = olga.request("/boards/animal_care/reviewers/{id}", web.Request { method: "PUT" })
-  chosen = json.object().put("code", invitation_code()).put("password", password).finish()
-  _ = web.Client { site: web.site(url) }.post("/password", :json(chosen))
-  log_in(url, "rae@example.com")
+  rae
 }
 
 fn pdf(size: Int) -> Text { "%PDF-1.7\n".pad_end(size) }

@@ -7,10 +7,18 @@ import io
 import json { Json }
 import settings
 import web
-import ./built { log_in, start, upload }
+import ./built { hand_over, invite, log_in, start, upload }
 
 data Protocol is Json { sha256: Text }
-data Project is Json { id: Text, status: Text, protocol: Protocol, dropped_objections: List<Text> }
+
+data Project is Json {
+  id: Text,
+  teacher_id: Text,
+  status: Text,
+  protocol: Protocol,
+  dropped_objections: List<Text>,
+}
+
 data Page is Json { items: List<Project> }
 data Entry is Json { number: Int, kind: Text, sha256: Text }
 data History is Json { items: List<Entry> }
@@ -60,6 +68,9 @@ fn main() {
     download = olga.request("/projects/{id}/protocol/{protocol.sha256}", web.Request {})
     if download.body != pdf(text).bytes { panic("a file is damaged") }
   }
+
+  bo_id = invite(olga, "bo@example.com")
+  if hand_over(olga, mice.teacher_id, bo_id) != [mice.id] { panic("an old project didn't move") }
 
   _ = exec.stop(server, :term, 10s)
 }
