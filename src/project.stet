@@ -190,9 +190,13 @@ pub fn Project.withdraw(edit self) {
   @is_withdrawn = true
 }
 
+// What the claims mean by "this is `was`, with nothing changed but its teacher".
+pub spec fn Project.is_handed(self, was: Project, teacher_id: Text) -> Bool {
+  identical(self, Project { ..was, teacher_id, first_teacher_id: was.registered_by() })
+}
+
 pub fn Project.hand_to(edit self, teacher_id: Str) {
-  claim identical(self, Project { ..old self, teacher_id, first_teacher_id: @first_teacher_id })
-  claim @registered_by() == (old self).registered_by()
+  claim @is_handed(old self, teacher_id)
 
   @first_teacher_id = @registered_by()
   @teacher_id = teacher_id

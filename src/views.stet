@@ -70,6 +70,7 @@ fn of_review(project: Project, board: Board) -> ReviewView {
 
 pub fn of_project(id: Str, project: Project) -> ProjectView {
   claim result.id == id and result.status == project.status()
+  claim result.teacher_id == project.teacher_id
   claim every hazard: Hazard { result.hazards.has(hazard) == project.flags.has(hazard) }
   claim every board: Board { result.required_boards.has(board) == project.needs(board) }
 
@@ -140,6 +141,9 @@ fn of_entry(number: Int, entry: Entry) -> EntryView {
   claim result.by_id == entry.by_id and result.by == entry.by
   claim result.sha256 == entry.sha256 and result.status == entry.status
   claim every hazard: Hazard { result.hazards.has(hazard) == entry.flags.has(hazard) }
+  claim if entry.act is :handed_over(handover) {
+    result.from_id == some(some(handover.from_id)) and result.to_id == some(some(handover.to_id))
+  }
 
   view = EntryView {
     number,
