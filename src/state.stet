@@ -333,6 +333,14 @@ fn State.wake_queues(edit self, before: State) {
 }
 
 fn has_same_queue(board: Board, before: Projects, after: Projects) -> Bool {
+  // The proof of the rule on waking is only found reliably with this spelled out.
+  claim if result and after.has_same_origin(before) {
+    every id: Text {
+      (was, now) = (before.row(id), after.row(id))
+      was == now or (was?.waits_for(board) != true and now?.waits_for(board) != true)
+    }
+  }
+
   after.all_changes(
     before,
     (_, was, now) => was?.standing(board) != :pending and now?.standing(board) != :pending,
