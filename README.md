@@ -4,7 +4,8 @@ An HTTP service that sends each student project's protocol through the review bo
 hazard flags require. A teacher uploads the protocol as a PDF, and reviewers approve it or send it
 back. A revised file revokes the older one's approvals. Reviewers' queues update live, and the
 teacher and the reviewers concerned are emailed whenever the needed approvals change. Each
-project keeps its history and every file that it has had, even after it's withdrawn.
+project keeps its history and every file that it has had, even after it's withdrawn. When a
+teacher leaves, the organizer hands her projects to someone else, and their reviews carry on.
 
 | Hazard flag | Board |
 |-|-|
@@ -22,8 +23,8 @@ It listens on `HOST`:`PORT` (127.0.0.1:8080), and keeps its data in the folder `
 `SMTP=log` prints mail in the log. To send it, set `SMTP` to a relay's host:port, and if it needs a
 login, `SMTP_LOGIN` to user:password@host. When it's deployed, set `HOSTS` to the server's names.
 
-Data from before projects had histories opens as it is. Back it up first, since the older release
-can't open it afterward.
+Data from an earlier release opens as it is. Back it up first, since that release may not open it
+afterward.
 
 The organizer logs in, invites a reviewer and seats her on a board. She chooses her password with
 the code in her mail. Words in capitals come from earlier replies.
@@ -53,6 +54,7 @@ Anyone with an account can register a project, and is then its teacher. Here tha
 | `POST /logout` | Signed in | End the session |
 | `GET`, `POST /people` | Organizer | List people, or invite the address in `name` |
 | `PATCH /people/:id` | Organizer | Set `disabled` |
+| `POST /people/:id/handover` | Organizer | Pass their projects, except withdrawn ones, to the person whose id is in `to`. The reply's `moved` has the projects' ids, oldest first |
 | `GET /boards/:board/reviewers` | Organizer | List a board's reviewers |
 | `PUT`, `DELETE /boards/:board/reviewers/:id` | Organizer | Seat or unseat one |
 | `POST /projects` | Signed in | Register a project with its `title`, `student` and `hazards` |
@@ -76,7 +78,8 @@ projects that have some, withdrawn or not.
 
 An entry has its `number`, its time in `at`, whoever acted in `by_id` and `by`, and the `hazards`,
 `sha256` and `status` just after it. Its `kind` is `registered`, `flags_changed`, `uploaded`,
-`decided` or `withdrawn`, and a decision's also has `board`, `verdict` and `comment`.
+`decided`, `withdrawn` or `handed_over`. A decision's also has `board`, `verdict` and `comment`, and
+a handover's has the two teachers in `from_id` and `to_id`.
 
 ## What's proved
 
@@ -91,9 +94,20 @@ An entry has its `number`, its time in `at`, whoever acted in `by_id` and `by`, 
   board, it's accepted exactly when the board is required, the hash is the current file's, the
   reviewer isn't the teacher, and no other reviewer's send-back stands.
 
+**Handing projects over**
+- Once the two teachers have been accepted, a handover succeeds exactly when it's the organizer's
+  and leaves the new teacher at most 1,000 projects. It's then saved unless it breaks the limit on
+  her day's changes.
+- It moves and lists just the old teacher's projects that aren't withdrawn. Each gets the new teacher
+  and one entry, and no other project, history or earlier file changes.
+- The checks on the two teachers, the order of `moved`, that nobody is mailed, and that a refused
+  handover saves nothing are only tested.
+
 **Whatever the route,** including one that's added later:
-- Only its teacher changes a project's flags or file or withdraws it, and its title, student and
-  teacher never change.
+- Only its teacher changes a project's flags or file or withdraws it, and its title and student
+  never change.
+- A project's teacher changes only in a change by the organizer, whose entry is a handover that names
+  both teachers. That change leaves its flags, file, decisions and status as they were.
 - No project is removed, and a withdrawn one never changes or gains an entry.
 - A change that alters a project adds exactly one entry, under the next number. The entry has the
   true time, `by_id`, kind, flags, hash and status, and for a decision, the board, verdict and
@@ -112,17 +126,18 @@ An entry has its `number`, its time in `at`, whoever acted in `by_id` and `by`, 
   boards that it needs. Anyone else gets the very same refusal as if it didn't exist. What a write
   is sent when it's repeated under an idempotency key is only tested.
 - Its history and its files open for exactly the same people, and have only that project's entries
-  and files. An entry is shown with its stored number, time, author, flags, hash and status. Showing
-  its kind and its decision, and that a history's pages are whole and in order, are only tested.
+  and files. An entry is shown with its stored number, time, author, flags, hash and status, and a
+  handover's with its two teachers. Showing its kind and its decision, and that a history's pages
+  are whole and in order, are only tested.
 - A page of the list has only projects that the caller may see and that `?status=` and `?dropped=`
   ask for, and its filter drops no such project.
 - A board's queue opens exactly for its reviewers. It holds every project that waits for the board,
   and no other. Cutting a list or a queue into pages that miss nothing, and their order, are only
   tested.
-- A project's reply has its true `status`, `hazards`, `required_boards`, `dropped_objections` and
-  protocol hash. For each required board it has the true `standing`, and the last decision's
-  verdict, hash and `is_revoked`. Its other fields, the order of its lists, and writing it as JSON
-  are only tested.
+- A project's reply has its true `teacher_id`, `status`, `hazards`, `required_boards`,
+  `dropped_objections` and protocol hash. For each required board it has the true `standing`, and
+  the last decision's verdict, hash and `is_revoked`. Its other fields, the order of its lists, and
+  writing it as JSON are only tested.
 
 **Notices**
 - A board is picked for a notice exactly when it starts or stops being required, or while it's
@@ -134,6 +149,7 @@ An entry has its `number`, its time in `at`, whoever acted in `by_id` and `by`, 
   for each organizer and nobody else, and has just the boards that were added.
 - The store hands over every changed project, with no call by the route. That step, that each notice
   is queued just once and as it was made, and the mail's wording, sending and order are only tested.
+  So is that a teacher's notice goes to the new teacher, if it's still waiting at a handover.
 
 The proofs trust the server library's sign-in, store, indexes, job queue and file hashes, and that
 it keeps a file while a row holds it. They say nothing of a request that panics, or of what its
@@ -145,9 +161,9 @@ Every change is checked for the limits on a teacher's projects and on a person's
 and for a seat that's changed by anyone but the organizer. Every download is checked to be of a file
 with the hash in its address. The rest is tested on the real server in a simulation: that routes
 pass on the real caller and what they're sent, and save the result, as well as PDF-only uploads,
-downloads, live events, mail, accounts, races between reviewers and uploads, and crashes.
+downloads, live events, mail, accounts, races between reviewers, uploads and handovers, and crashes.
 
-- Generated histories have three projects, two teachers, changing seats, withdrawals and restarts.
+- Generated histories have three projects, changing seats, handovers, withdrawals and restarts.
   After each step, earlier writes are repeated, and everyone's lists, queues, histories, downloads,
   live events and number of mails are compared with a plain model.
 - After any two changes to a project, with mail held up, each person's last mail has to be true.
@@ -155,7 +171,8 @@ downloads, live events, mail, accounts, races between reviewers and uploads, and
   have to be sent the same. That covers a list's pages and cursors, which the proofs don't.
 - test/run.stet gives the built program the largest file, a teacher's most projects and changes, and
   a history of 3,000 of the longest comments.
+- test/handover.stet has it hand over 1,000 of the largest projects at once.
 - test/upgrade.stet starts it on data that was saved before projects had histories.
 
-Nothing here tests the limit of 10 GiB on a teacher's files, which the library applies, or a real
-mail relay.
+Nothing here tests the limit of 10 GiB on a teacher's files, which the library applies, whose files
+count toward it after a handover, or a real mail relay.
