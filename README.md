@@ -96,18 +96,18 @@ a handover's has the two teachers in `from_id` and `to_id`.
 
 **Handing projects over**
 - Once the two teachers have been accepted, a handover succeeds exactly when it's the organizer's
-  and leaves the new teacher at most 1,000 projects. It's then saved unless it breaks the limit on
-  her day's changes.
-- It moves and lists just the old teacher's projects that aren't withdrawn. Each gets the new teacher
-  and one entry, and no other project, history or earlier file changes.
+  and leaves the new teacher at most 1,000 projects. The limit on her day's changes is checked
+  after that, on every call.
+- It moves and lists just the old teacher's projects that aren't withdrawn. Each gets the new
+  teacher and one entry, and no other project, history or earlier file changes.
 - The checks on the two teachers, the order of `moved`, that nobody is mailed, and that a refused
   handover saves nothing are only tested.
 
 **Whatever the route,** including one that's added later:
 - Only its teacher changes a project's flags or file or withdraws it, and its title and student
   never change.
-- A project's teacher changes only in a change by the organizer, whose entry is a handover that names
-  both teachers. That change leaves its flags, file, decisions and status as they were.
+- A project's teacher changes only in a change by the organizer, whose entry is a handover that
+  names both teachers. That change leaves its flags, file, decisions and status as they were.
 - No project is removed, and a withdrawn one never changes or gains an entry.
 - A change that alters a project adds exactly one entry, under the next number. The entry has the
   true time, `by_id`, kind, flags, hash and status, and for a decision, the board, verdict and
