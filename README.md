@@ -83,25 +83,31 @@ a handover's has the two teachers in `from_id` and `to_id`.
 
 ## What's proved
 
+The rules under "Whatever the route" are proved of every change that's saved. The others are proved
+of the code that the routes call. That each route calls it with the real caller and what was sent,
+and then saves or sends its answer, is only tested. A change that these rules accept can still be
+refused by a limit, such as the one on a person's changes in a day.
+
 **Clearing a project**
 - A project's status is "cleared" exactly when it isn't withdrawn, it has a protocol, and every
-  board that its current flags require has an unrevoked approval with that file's hash. Its other
-  statuses, its standing with each board and its dropped objections are proved exactly too.
+  board that its current flags require has an unrevoked approval with that file's hash. So one with
+  a protocol and no flags is cleared without review. Its other statuses, its standing with each
+  board and its dropped objections are proved exactly too.
 - The flags require the boards in the table above, so adding one never removes a board. A withdrawn
   project needs none. Changing the flags never alters a decision.
 - Uploading a different file ends every approval and send-back.
-- A decision has the verdict and the hash that were sent. Once its reviewer is known to sit on the
-  board, it's accepted exactly when the board is required, the hash is the current file's, the
-  reviewer isn't the teacher, and no other reviewer's send-back stands.
+- A decision has the verdict and the hash that were sent.
+- A decision by one of the board's reviewers is accepted exactly when the board is required, the
+  hash is the current file's, the reviewer isn't the teacher, and no other reviewer's send-back
+  stands.
 
 **Handing projects over**
-- Once the two teachers have been accepted, a handover succeeds exactly when it's the organizer's
-  and leaves the new teacher at most 1,000 projects. The limit on her day's changes is checked
-  after that, on every call.
+- A handover between two valid teachers is accepted exactly when the organizer asks for it and it
+  leaves the new teacher at most 1,000 projects.
 - It moves and lists just the old teacher's projects that aren't withdrawn. Each gets the new
   teacher and one entry, and no other project, history or earlier file changes.
-- The checks on the two teachers, the order of `moved`, that nobody is mailed, and that a refused
-  handover saves nothing are only tested.
+- Refusing a teacher who isn't valid is only tested. So are the order of `moved`, that nobody is
+  mailed, and that a refused handover saves nothing.
 
 **Whatever the route,** including one that's added later:
 - Only its teacher changes a project's flags or file or withdraws it, and its title and student
@@ -115,11 +121,12 @@ a handover's has the two teachers in `from_id` and `to_id`.
   repeats the last in the same instant, since that alters nothing.
 - No entry is ever altered or removed. A project keeps each file that it has had, under its hash,
   and gains no earlier file that it didn't have.
-- A decision comes into force only by someone who sits on that board and isn't the teacher.
+- A decision is given only by someone who, at that time, sits on the board and isn't the teacher.
+  After a handover, that may be someone who uploaded the file, or who has the project now.
 - Until its file is replaced, a send-back is lifted only by its author. It holds the project back
   only while its board is required, which the teacher's flags decide.
-- When a project joins a board's queue, leaves it or changes while it's there, the counter that the
-  board's live events watch goes up. Sending the event is only tested.
+- When a project joins a board's queue, leaves it or changes while it's there, the queue is marked
+  as changed. Sending the live event to its reviewers is only tested.
 
 **What people are shown**
 - Looking a project up succeeds exactly for its teacher, the organizer and the reviewers of the
@@ -140,28 +147,27 @@ a handover's has the two teachers in `from_id` and `to_id`.
   writing it as JSON are only tested.
 
 **Notices**
-- A board is picked for a notice exactly when it starts or stops being required, or while it's
-  required, it starts or stops having approved or sent back the file, or the file changes.
-- For a changed project, such a notice is made for each reviewer on each picked board, for the
-  teacher if any board is picked, and for nobody else. So each is for someone who could see the
-  project, before the change or after it.
-- A notice of dropped objections is made exactly when a change adds a board to that list. It's made
-  for each organizer and nobody else, and has just the boards that were added.
-- The store hands over every changed project, with no call by the route. That step, that each notice
-  is queued just once and as it was made, and the mail's wording, sending and order are only tested.
-  So is that a teacher's notice goes to the new teacher, if it's still waiting at a handover.
+- A change concerns a board exactly when the board starts or stops being required, or while it's
+  required, its verdict or the file changes.
+- Each reviewer on such a board is due a notice. So is the teacher, if the change concerns any
+  board. Nobody else is, so each of them could see the project before the change or after it.
+- When a change drops objections, each organizer is also due a notice, which names just the boards
+  that it dropped. Nobody else is due that one.
+- Only who is due a notice is proved. That every change queues its notices, once each, is only
+  tested. So are the mail's address, wording, sending and order, and that a teacher's waiting notice
+  goes to the new teacher after a handover.
 
 The proofs trust the server library's sign-in, store, indexes, job queue and file hashes, and that
-it keeps a file while a row holds it. They say nothing of a request that panics, or of what its
-timing gives away.
+it keeps a file while a row holds it. They say nothing of a damaged disk, of a request that panics,
+or of what a request's timing gives away.
 
 ## What's only tested or checked at run time
 
 Every change is checked for the limits on a teacher's projects and on a person's changes in a day,
 and for a seat that's changed by anyone but the organizer. Every download is checked to be of a file
-with the hash in its address. The rest is tested on the real server in a simulation: that routes
-pass on the real caller and what they're sent, and save the result, as well as PDF-only uploads,
-downloads, live events, mail, accounts, races between reviewers, uploads and handovers, and crashes.
+with the hash in its address. The rest is tested on the real server in a simulation: the routes,
+PDF-only uploads, downloads, live events, mail, accounts, races between reviewers, uploads and
+handovers, and crashes.
 
 - Generated histories have three projects, changing seats, handovers, withdrawals and restarts.
   After each step, earlier writes are repeated, and everyone's lists, queues, histories, downloads,
