@@ -64,3 +64,47 @@ Kept by an earlier ticket's "today's behavior stays":
 7. **A project can stall.** A send-back by a reviewer who's since been disabled gives the others 409
    until the file is revised. Nobody hears of a board with no reviewer, or of a notice that the relay
    refused.
+
+## 2027-01-07, at 3b17e9d
+
+I found no new bug. The code is as it was at the review above, and both of its bugs still happen.
+
+I looked where that review didn't. On the built server, I tried:
+- Upgrades from three earlier releases (dbc794e, 312f174 and cb744e3), killed with mail waiting, and
+  then a handover. Projects, files, cursors, idempotency keys and notices all came through.
+- A local relay that needs a login, with a wrong password, a sending limit or a refused sender. The
+  mail arrived once the fault ended, except after a bare 550 (gap 11).
+- Invitations and reset codes that are reused, replaced or for someone disabled. Repeated writes with
+  the largest replies, and after a new password or a kill.
+- Forms, empty bodies and doubled fields in place of `hazards`. Archives, forms and programs with a
+  PDF inside them, partial and chunked uploads, and resumed downloads. None cleared a project or got
+  the wrong bytes.
+- 60 uploads of 20 MiB at once, with 90 live streams open. A history of 33,000 entries, which slowed
+  no change or list.
+- A second server on the same data, failing writes, and a history file that's missing, cut short or
+  altered. Each was refused, and no wrong entry was shown.
+
+In a simulation, I tried a 100-day season, a relay that's down for 60 hours (all 180 notices then
+arrived), a full or failing disk, and a clock that's set back. No hosted relay was tried.
+
+### For the owner to decide
+
+These go on from the list above. I saw each happen.
+
+8. **Someone who has an account can't become the organizer.** Bo is a teacher. Restart with
+   `ORGANIZER_EMAIL=bo@example.com`. The server starts, but Bo gets 403 for `GET /people`, and the next
+   dropped objection is mailed only to Olga. NOTES.md says that each organizer's address gets one.
+   I don't count it as a bug, since it's how the library starts, and the log warns of it. But a
+   successor is likely to be a teacher or reviewer already, and README.md doesn't say that she needs
+   a second address.
+9. **A send-back can reach no teacher.** Ann leaves and is disabled, Rae sends "Mice" back, and then
+   Olga hands Ann's projects to Bo. Only Rae is mailed. The teacher's notice is dropped while Ann is
+   disabled, and a handover mails nobody, so Bo isn't told that a student has to revise.
+10. **A handover to the wrong person can't be undone.** Ann's "Mice" goes to Bo by mistake. Handing it
+    back also gives Ann his own "Beans", for which he then gets 404. No route moves just some projects.
+11. **A misconfigured relay can lose every notice.** One that answered each address with `550 relay
+    not permitted` had all five waiting notices given up at once. None came after it was put right,
+    and no route sends them again. Only the log says so.
+12. **A handover can leave a project with no reviewer.** Rae is alone on `animal_care`, and is handed
+    "Fish". It stays in her queue, and her decision gets 403 `own_project`. The organizer isn't warned
+    to seat someone else.
