@@ -4,7 +4,7 @@ import json
 import sha256
 import server/scenarios {
   Reply, TestClient, anonymous, as_user, becomes_true, checkpoint, last_as_reply,
-  mail_relay_address,
+  mail_relay_address, start,
 }
 import ./main
 
@@ -17,6 +17,11 @@ pub fn with_server(scene: fn()) {
   ]
 
   scenarios.run(main.main, settings: settings, scene)
+}
+
+// Starts the server again, with this person's address in ORGANIZER_EMAIL.
+pub fn restart_with(name: Str) {
+  start(["ORGANIZER_EMAIL={address_of(name)}", "ORGANIZER_PASSWORD={name} password"])
 }
 
 pub fn address_of(name: Str) -> Text { "{name}@example.com" }
@@ -53,6 +58,10 @@ pub fn join(name: Str) -> TestClient {
 }
 
 pub fn id_of(person: TestClient) -> Text { try_log_in(person.name).text_at("id") }
+
+pub fn set_disabled(by: TestClient, id: Str, disabled: Bool) -> Reply {
+  by.patch("/people/{id}", json.object().put("disabled", disabled).finish())
+}
 
 pub fn register(teacher: TestClient, hazards: [Str]) -> Reply {
   body = json.object()
