@@ -1,5 +1,5 @@
 // A fair that has been started with several organizers' addresses over time.
-import server/scenarios { checkpoint, wait }
+import server/scenarios { TestClient, checkpoint, start, wait }
 import ./helpers {
   decide, id_of, join, log_in, organizer, register_as, restart_with, reviewer, set_disabled,
   set_flags, try_log_in, upload, url_of, with_server,
@@ -40,5 +40,81 @@ test "a successor shuts the former organizer out, until she enables her again" {
     expect bo.get("/people").status() == 403
     expect set_disabled(pia, olga_id, true).status() == 403
     expect set_disabled(organizer(), pia_id, true).status() == 403
+  })
+}
+
+// Bo was invited as a teacher, and the others first came by ORGANIZER_EMAIL.
+type Person = olga | pia | quin | bo
+
+type Step =
+  | restart(Person)
+  | restart_in_capitals(Person)
+  | restart_with_nobody
+  | disable(by: Person, whom: Person)
+  | enable(by: Person, whom: Person)
+
+// `clients` and `ids` are by Person. `named` is whose address the server is running with.
+data Office {
+  clients: List<TestClient>,
+  ids: List<Text>,
+  named: Person?,
+  disabled: Set<Person> = Set(),
+}
+
+// The status that someone should get from a route for organizers.
+fn Office.status_for(self, person: Person) -> Int {
+  if @disabled.has(person) { 401 } else if person is :bo { 403 } else { 200 }
+}
+
+fn Office.set(edit self, by: Person, whom: Person, disabled: Bool) {
+  is_allowed = whom is :bo or (@named == by and whom != by)
+  expected = if @status_for(by) == 200 and not is_allowed { 403 } else { @status_for(by) }
+  expect set_disabled(@clients[Int(by)], @ids[Int(whom)], disabled).status() == expected
+  if expected != 200 { return }
+  if disabled {
+    @disabled.add(whom)
+  } else if @disabled.swap_remove(whom) {
+    @clients[Int(whom)] = log_in(whom.name)
+  }
+}
+
+fn Office.step(edit self, step: Step) {
+  match step {
+    :restart(person) => {
+      restart_with(person.name)
+      @named = person
+    }
+    :restart_in_capitals(person) => {
+      restart_with(person.name.upper_ascii())
+      @named = person
+    }
+    :restart_with_nobody => {
+      start(["ORGANIZER_EMAIL="])
+      @named = none
+    }
+    :disable(by, whom) => @set(by, whom, true)
+    :enable(by, whom) => @set(by, whom, false)
+  }
+}
+
+test "after any restarts, just the running organizer disables and enables the others" (
+  steps: List<Step>,
+) {
+  set_time_limit(120s)
+  with_server(() => {
+    _ = join("bo")
+    for name in ["pia", "quin"] { restart_with(name) }
+    clients = Person.all.map(person => log_in(person.name))
+    var office = Office { clients, ids: clients.map(id_of), named: :quin }
+    for step in steps {
+      office.step(step)
+      for person in Person.all {
+        expect office.clients[Int(person)].get("/people").status() == office.status_for(person)
+      }
+    }
+
+    for person in Person.all {
+      expect try_log_in(person.name).status() == if office.disabled.has(person) { 403 } else { 200 }
+    }
   })
 }
