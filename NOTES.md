@@ -65,12 +65,15 @@
   is a send-back, even of an earlier file. It doesn't affect the status.
 - Each change that drops any objection sends the organizer one notice, besides any that she gets as
   teacher or reviewer. It has the project's title, id and student, its teacher's address, and the
-  boards that this change dropped. If the server has been started with several organizers' addresses
-  over time, each gets one.
+  boards that this change dropped. If there are several organizers, each gets one, unless she's
+  disabled.
 - The organizer isn't told of a notice that's given up, a board with no reviewer, or the projects of
   a teacher who has left.
 - A notice may arrive twice. It's given up if it can't be sent for three days, or at once if the
   relay refuses its address or its text.
+- Only the organizer whose address the server is running with disables or enables another
+  organizer, and nobody disables her. The rest get 403. With a teacher's or a reviewer's address, or
+  none, nobody can. A restart enables nobody, even the organizer whom it names.
 - An address that can't be mailed, such as one with `%` or `!`, can't be invited or be the
   organizer's.
 - A withdrawn project keeps its flags, files and history, and needs no board, so only its teacher

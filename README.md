@@ -23,6 +23,10 @@ It listens on `HOST`:`PORT` (127.0.0.1:8080), and keeps its data in the folder `
 `SMTP=log` prints mail in the log. To send it, set `SMTP` to a relay's host:port, and if it needs a
 login, `SMTP_LOGIN` to user:password@host. When it's deployed, set `HOSTS` to the server's names.
 
+To replace the organizer, restart with her successor's `ORGANIZER_EMAIL` and `ORGANIZER_PASSWORD`.
+A successor needs an address with no account, since a teacher's or a reviewer's makes nobody an
+organizer. The former one keeps her rights until her successor disables her.
+
 Data from an earlier release opens as it is. Back it up first, since that release may not open it
 afterward.
 
@@ -53,7 +57,7 @@ Anyone with an account can register a project, and is then its teacher. Here tha
 | `GET /healthz` | Anyone | Readiness |
 | `POST /logout` | Signed in | End the session |
 | `GET`, `POST /people` | Organizer | List people, or invite the address in `name` |
-| `PATCH /people/:id` | Organizer | Set `disabled` |
+| `PATCH /people/:id` | Organizer | Set `disabled`. For another organizer, the caller has to be the one in `ORGANIZER_EMAIL` |
 | `POST /people/:id/handover` | Organizer | Pass their projects, except withdrawn ones, to the person whose id is in `to`. The reply's `moved` has the projects' ids, oldest first |
 | `GET /boards/:board/reviewers` | Organizer | List a board's reviewers |
 | `PUT`, `DELETE /boards/:board/reviewers/:id` | Organizer | Seat or unseat one |
@@ -172,6 +176,7 @@ handovers, and crashes.
 - Generated histories have three projects, changing seats, handovers, withdrawals and restarts.
   After each step, earlier writes are repeated, and everyone's lists, queues, histories, downloads,
   live events and number of mails are compared with a plain model.
+- Generated restarts under different organizers' addresses check who may disable and enable whom.
 - After any two changes to a project, with mail held up, each person's last mail has to be true.
 - Outsiders try every route but logging in, with and without a project that's hidden from them, and
   have to be sent the same. That covers a list's pages and cursors, which the proofs don't.

@@ -9,6 +9,8 @@ limits src/main.stet
   may connect to $SMTP
   // A change that skipped its proof would be outside what README.md calls proved.
   nobody may use saved_state.Tx.skip_proof
+  // This covers every member. It's how the running organizer disables the others.
+  only src/accounts may use members.allowed_by_app
   // These don't ask who is calling, so they're not for routes.
   only src/state, src/notices may use src/state.State.project_seen_by
   only src/state, src/notices may use src/state.State.teacher_of

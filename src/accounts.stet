@@ -2,6 +2,7 @@
 // each teacher and reviewer, who then chooses a password with a mailed code.
 import error
 import json { Json }
+import settings
 import smtp
 import server/account
 import server/http { Anyone, Created, NoLimit, Reply, Request, Response, SignedIn, Staff }
@@ -88,12 +89,19 @@ fn invite(organizer: Staff<Text>, request: Request, invitation: Invitation) -> R
 
 data Access is Json { disabled: Bool }
 
+// What's in ORGANIZER_EMAIL, or "" if it isn't set.
+pub data RunningWith { address: Text }
+
 fn set_disabled(organizer: Staff<Text>, request: Request, id: Str, access: Access) -> Response {
+  address = settings.Given<RunningWith>.get().address
   database.write(request, organizer, (_, tx) => {
+    // Organizers share one role, and staff's own permission covers only those below it.
+    is_over_them = tx.members.by_name(address)?.id == tx.user_id and id != tx.user_id
+    permission = if is_over_them { members.allowed_by_app() } else { members.as_staff(organizer) }
     if access.disabled {
-      members.disable(edit tx, id, members.as_staff(organizer), database)
+      members.disable(edit tx, id, permission, database)
     } else {
-      members.enable(edit tx, id, members.as_staff(organizer), database)
+      members.enable(edit tx, id, permission, database)
     }
 
     http.json_of(200, person_of(error.found(tx.members.get(id))))

@@ -65,12 +65,13 @@ pub fn main() {
   http_config.validate(host)
   _ = mail_relay()
   _ = settings.parsed("ORGANIZER_EMAIL", smtp.Address.parse_international, "an email address")
+  running_with = accounts.RunningWith { address: "{settings.text("ORGANIZER_EMAIL") else ""}" }
   with saved_state.Store = saved_state_disk.open(database, store_options) {
     members.add_admin_from_env("ORGANIZER_EMAIL", "ORGANIZER_PASSWORD", database, organizer_role)
 
     // Up to four cores serve requests. They share the store, and each has its own relay.
     cores.each(config.core_count(port), _ => {
-      with mail.Transport = mail_relay() {
+      with mail.Transport = mail_relay(), settings.Given = settings.give(running_with) {
         http.serve(
           host,
           port,
