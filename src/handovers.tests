@@ -1,8 +1,8 @@
 import json
 import tasks
-import server/scenarios { Reply, TestClient, anonymous, move_clock }
+import server/scenarios { Reply, TestClient, anonymous, checkpoint, kill, move_clock, start, wait }
 import ./helpers {
-  decide, hash_of, id_of, join, new_project, organizer, register, reviewer, send_invitation,
+  decide, hash_of, id_of, join, new_project, organizer, pdf, register, reviewer, send_invitation,
   set_flags, upload, url_of, with_server,
 }
 
@@ -95,6 +95,44 @@ test "a new teacher's own send-back stands until she revises the file" {
       == "already_sent_back"
     _ = upload(rae, path, "two")
     expect decide(rob, path, "animal_care", "approve", "two").text_at("status") == "cleared"
+  })
+}
+
+fn is_own_project(reply: Reply) -> Bool {
+  reply.status() == 403 and reply.text_at("error") == "own_project"
+}
+
+test "none of a project's old teachers decides on it, whichever file is current" {
+  with_server(() => {
+    (olga, ann, bo) = (organizer(), join("ann"), join("bo"))
+    (rae, rob) = (reviewer("rae", "animal_care"), reviewer("rob", "animal_care"))
+    fish = new_project(rae, ["animals"])
+    _ = upload(rae, fish, "A")
+    _ = helpers.hand_over(olga, id_of(rae), id_of(bo))
+    _ = helpers.hand_over(olga, id_of(bo), id_of(ann))
+    for verdict in ["approve", "send_back"] {
+      expect is_own_project(decide(rae, fish, "animal_care", verdict, "A"))
+    }
+
+    expect ann.get(fish).text_at("status") == "in_review"
+    expect ann.get("{fish}/history").int_at("items.size") == 4
+
+    wait(5s)
+    since = checkpoint()
+    _ = upload(ann, fish, "B")
+    wait(5s)
+    expect since.outgoing_calls("MAIL rae@example.com").size == 1
+    expect rae.get(url_of(fish, "B")).body == pdf("B")
+
+    kill()
+    start([])
+    expect is_own_project(decide(rae, fish, "animal_care", "approve", "B"))
+    expect decide(rob, fish, "animal_care", "approve", "B").text_at("status") == "cleared"
+
+    // Until he's seated, Bo may not see it.
+    expect decide(bo, fish, "animal_care", "send_back", "B").status() == 404
+    _ = olga.put("/boards/animal_care/reviewers/{id_of(bo)}", "")
+    expect is_own_project(decide(bo, fish, "animal_care", "send_back", "B"))
   })
 }
 

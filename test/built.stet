@@ -3,6 +3,7 @@ import exec
 import io
 import json { Json }
 import settings
+import system
 import tasks
 import web
 
@@ -14,7 +15,7 @@ data Moved is Json { moved: List<Text> }
 const password = "a long password"
 
 // Starts the server, and waits until it says that it's ready.
-pub fn start() -> exec.Child {
+pub fn start(organizer: system.Setting = "olga@example.com") -> exec.Child {
   program = settings.program("PROGRAM") else panic("PROGRAM isn't set")
   options = exec.Start {
     output: :pipe,
@@ -23,7 +24,7 @@ pub fn start() -> exec.Child {
     settings: [
       exec.EnvVar { name: "SMTP", value: "log" },
       exec.EnvVar { name: "MAIL_FROM", value: "fair@example.com" },
-      exec.EnvVar { name: "ORGANIZER_EMAIL", value: "olga@example.com" },
+      exec.EnvVar { name: "ORGANIZER_EMAIL", value: organizer },
       exec.EnvVar { name: "ORGANIZER_PASSWORD", value: "a long password" },
     ],
   }

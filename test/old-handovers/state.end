@@ -1,0 +1,2 @@
+
+1735533921 26026 42 3 10799
