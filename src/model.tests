@@ -133,7 +133,8 @@ pub fn Fair.edit_entry(edit self, by: Person, id: Str, change: Edit) -> Int {
 pub fn Fair.decide(edit self, by: Person, id: Str, panel: Panel, vote: Vote, plan: Plan) -> Int {
   at = @entries.find_where(entry => entry.id == id and @can_see(by, entry)) else return 404
   entry = @entries[at]
-  if not @seats.has((panel, by)) or by == entry.teacher { return 403 }
+  was_teacher = entry.history.any(line => line.handed?.0 == by)
+  if not @seats.has((panel, by)) or by == entry.teacher or was_teacher { return 403 }
   if not entry.required().has(panel) or entry.plan != plan { return 409 }
   if entry.standing(panel) == "sent_back" and entry.rulings.get(panel)?.by != by { return 409 }
   @changes += 1

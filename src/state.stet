@@ -41,6 +41,15 @@ fn ProjectIndexes.enqueue(edit self, board: Board, project: Project) {
 
 type Projects = store.Table<Text, Project, store.InMemory, ProjectIndexes>
 
+// `old_teacher` has each handover, by the project's id and that of the teacher who gave it up.
+pub data HistoryIndexes { old_teacher: store.Index<(Text, Text)> }
+
+pub HistoryIndexes is store.Indexes<(Text, Int), Entry> {
+  fn add_keys(edit self, key: (Text, Int), entry: Entry) {
+    if entry.act is :handed_over(handover) { @old_teacher.add((key.0, handover.from_id)) }
+  }
+}
+
 pub data Seat {}
 
 // How many changes to projects someone has made in the day that began at `since`.
@@ -49,7 +58,7 @@ data Tally { since: Moment, changes: Int = 0 }
 pub type State {
   projects: Projects = store.Table(),
   // by the project's id and the entry's number. It only grows, so it's kept out of memory.
-  history: store.Table<(Text, Int), Entry, store.OnDisk> = store.Table(),
+  history: store.Table<(Text, Int), Entry, store.OnDisk, HistoryIndexes> = store.Table(),
   // each file that a revision has replaced, by the project's id and the file's hash
   earlier_files: store.Table<(Text, Text), File> = store.Table(),
   // by the board's name and the reviewer's id
@@ -216,6 +225,16 @@ pub State is saved_state.Stored {
 
     kept_entries_true = tx.keeps_rule("a new entry is true, and comes next", entries_true)
     proved require kept_entries_true
+
+    // Every decision is an entry, by the rules on either side of this one.
+    by_outsider = entries.all_changes(before.history, (key, _, now) => {
+      entry = now else return true
+      entry.act is not :decided(_) or not before.has_taught(tx.user_id, key.0)
+    })
+
+    kept_by_outsider =
+      tx.keeps_rule("nobody decides on a project that is or was theirs", by_outsider)
+    proved require kept_by_outsider
 
     // Keep this one last, since most tests in state.tests break it, and look for an earlier one.
     is_recorded = projects.all_changes(
@@ -400,6 +419,12 @@ fn State.move_project(edit self, tx: Tx, id: Str, handover: Handover) {
   project.hand_to(handover.to_id)
   @projects.put(id, project)
   @add_entry(tx, id, project, :handed_over(handover))
+}
+
+// Whether this person is the project's teacher, or ever has been.
+pub fn State.has_taught(self, person_id: Str, id: Str) -> Bool {
+  @projects.get(id)?.teacher_id == person_id
+    or @history.count_by(it => it.old_teacher, (id, person_id)) > 0
 }
 
 // Passes a teacher's projects to another, and returns their ids, oldest first. Those that are

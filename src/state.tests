@@ -271,6 +271,23 @@ test "an entry can't misstate who, when, how the project stood or what was decid
   }
 }
 
+test "nobody decides on a project that was theirs, but may on any other" {
+  (handed_id, from_id) = (each("p", "q"), each("rae", "rob"))
+  var before = State {}
+  before.projects.put("p", project_of("ann"))
+  before.seat(:animal_care, "rae")
+  handover = Handover { from_id, to_id: "ann" }
+  before.history.put((handed_id, 1), entry_for(project_of("ann"), :handed_over(handover), "olga"))
+
+  var after = copy before, tx = saved_state.fake_tx("rae", Moment.epoch())
+  now = approved(:animal_care, "rae")
+  ruling = Ruling { board: :animal_care, verdict: :approve, comment: "" }
+  after.projects.put("p", now)
+  after.history.put(("p", before.next_number("p")), entry_for(now, :decided(ruling), "rae"))
+  saved_state.run_rules(before, after, edit tx)
+  expect (tx.broken_rule is not none) == (handed_id == "p" and from_id == "rae")
+}
+
 test "a handover's entry can't misstate either teacher" {
   (from_id, to_id) = (each("ann", "bo", "cy"), each("ann", "bo", "cy"))
   now = each(project_of("ann"), handed_to_bo(project_of("ann")))
