@@ -23,6 +23,7 @@
 10. A project's teacher changes only by the organizer's handover.
 11. A handover changes no project's flags, files, decisions or status.
 12. A refused handover changes nothing.
+13. Nobody decides on a project that is, or ever was, theirs.
 
 ## Other rules
 - A project with no protocol isn't cleared, even if it has no flags.
@@ -39,14 +40,18 @@
 - A project that was saved before histories were kept starts its own at its next change, as number
   1. The file that it had then is kept too.
 - A file counts as a PDF if it begins as one does. Anything else gets 415.
-- One reviewer decides for the whole board, and nobody reviews their own project.
+- One reviewer decides for the whole board.
+- A project's teacher, or anyone who has been, gets 403 `own_project` for any decision on it, whether
+  or not they sit on that board. If they may no longer see it, they get 404 like anyone else. On the
+  board, they still have it in their queue, and are mailed about it.
 - Any of a board's reviewers can replace its approval with a send-back. A send-back stands until
   its author replaces it or the file is revised, and the board's other reviewers get 409.
 - A project that one board has sent back stays in the other boards' queues.
 - A board's decision is kept while the board isn't required, and counts again if the flag returns,
   unless the file has been revised meanwhile.
-- A decision still counts after its reviewer is unseated or disabled, or is handed the project. A
-  send-back by its new teacher then stands until she revises the file.
+- A decision still counts after its reviewer is unseated or disabled, or is handed the project. In
+  that last case, a send-back stands until the file is revised. A decision that an old teacher gave
+  under an earlier release counts too.
 - The needed approvals change when a board starts or stops being required, when a required board's
   verdict changes, and when it gets a new file. The teacher then gets one mail, and so does each
   reviewer on each such board, unless they've since been unseated or disabled.
@@ -81,7 +86,7 @@
   out, unless `?status=withdrawn` or `?dropped=true` asks for it.
 - A project's title and student can't be changed.
 - A handover keeps each project's place in lists and queues. The old teacher then sees it only if
-  she's the organizer or sits on a board that it needs, and may then review it.
+  she's the organizer or sits on a board that it needs.
 - A handover is refused, in this order, with 403 for anyone but the organizer, 404 for an unknown
   person, 400 `bad_teacher` for a new teacher who's unknown, disabled or the same person, and 409
   past a limit. The new teacher may be the organizer, or an invitee with no password yet.

@@ -103,7 +103,8 @@ refused by a limit, such as the one on a person's changes in a day.
 - A decision has the verdict and the hash that were sent.
 - A decision by one of the board's reviewers is accepted exactly when the board is required, the
   hash is the current file's, the reviewer isn't the teacher, and no other reviewer's send-back
-  stands.
+  stands. The route has refused any old teacher by then. That it mistakes nobody else for one is
+  only tested.
 
 **Handing projects over**
 - A handover between two valid teachers is accepted exactly when the organizer asks for it and it
@@ -125,8 +126,9 @@ refused by a limit, such as the one on a person's changes in a day.
   repeats the last in the same instant, since that alters nothing.
 - No entry is ever altered or removed. A project keeps each file that it has had, under its hash,
   and gains no earlier file that it didn't have.
-- A decision is given only by someone who, at that time, sits on the board and isn't the teacher.
-  After a handover, that may be someone who uploaded the file, or who has the project now.
+- A decision is given only by someone who, at that time, sits on the board, isn't the teacher, and
+  isn't found among the project's old teachers. Finding those in its history is only tested. Whoever
+  decided may be handed the project afterward.
 - Until its file is replaced, a send-back is lifted only by its author. It holds the project back
   only while its board is required, which the teacher's flags decide.
 - When a project joins a board's queue, leaves it or changes while it's there, the queue is marked
@@ -183,7 +185,8 @@ handovers, and crashes.
 - test/run.stet gives the built program the largest file, a teacher's most projects and changes, and
   a history of 3,000 of the longest comments.
 - test/handover.stet has it hand over 1,000 of the largest projects at once.
-- test/upgrade.stet starts it on data that was saved before projects had histories.
+- test/upgrade.stet starts it on data that was saved before projects had histories, and
+  test/upgrade_handovers.stet on data with two organizers and an old teacher's approval.
 
 Nothing here tests the limit of 10 GiB on a teacher's files, which the library applies, whose files
 count toward it after a handover, or a real mail relay.

@@ -114,6 +114,11 @@ test "none of a project's old teachers decides on it, whichever file is current"
       expect is_own_project(decide(rae, fish, "animal_care", verdict, "A"))
     }
 
+    // That comes before anything about the board or the file, for the present teacher too.
+    for teacher in [rae, ann] {
+      expect is_own_project(decide(teacher, fish, "human_subjects", "approve", "never sent"))
+    }
+
     expect ann.get(fish).text_at("status") == "in_review"
     expect ann.get("{fish}/history").int_at("items.size") == 4
 

@@ -53,6 +53,8 @@ fn record_decision(
     }
 
     var project = state.project_for(caller, id)
+    is_own = project.teacher_id == tx.user_id or state.is_old_teacher(tx.user_id, id)
+    if is_own { fail error_for(:own_project) }
     state.check_seat(board, tx.user_id)
     decision = Decision {
       verdict: new.verdict,

@@ -226,14 +226,14 @@ pub State is saved_state.Stored {
     kept_entries_true = tx.keeps_rule("a new entry is true, and comes next", entries_true)
     proved require kept_entries_true
 
-    // Every decision is an entry, by the rules on either side of this one.
+    // Every decision is an entry, by the rules on either side of this one. `by_board` has kept out
+    // the teacher who has the project now.
     by_outsider = entries.all_changes(before.history, (key, _, now) => {
       entry = now else return true
-      entry.act is not :decided(_) or not before.has_taught(tx.user_id, key.0)
+      entry.act is not :decided(_) or not before.is_old_teacher(tx.user_id, key.0)
     })
 
-    kept_by_outsider =
-      tx.keeps_rule("nobody decides on a project that is or was theirs", by_outsider)
+    kept_by_outsider = tx.keeps_rule("nobody decides on a project that was theirs", by_outsider)
     proved require kept_by_outsider
 
     // Keep this one last, since most tests in state.tests break it, and look for an earlier one.
@@ -421,10 +421,9 @@ fn State.move_project(edit self, tx: Tx, id: Str, handover: Handover) {
   @add_entry(tx, id, project, :handed_over(handover))
 }
 
-// Whether this person is the project's teacher, or ever has been.
-pub fn State.has_taught(self, person_id: Str, id: Str) -> Bool {
-  @projects.get(id)?.teacher_id == person_id
-    or @history.count_by(it => it.old_teacher, (id, person_id)) > 0
+// Whether the project has ever been handed over from this person.
+pub fn State.is_old_teacher(self, person_id: Str, id: Str) -> Bool {
+  @history.count_by(it => it.old_teacher, (id, person_id)) > 0
 }
 
 // Passes a teacher's projects to another, and returns their ids, oldest first. Those that are
