@@ -1,0 +1,50 @@
+// A relay that refuses notices.
+import server/scenarios {
+  Behavior, Checkpoint, checkpoint, last_as_reply, set_peer, set_peer_behavior, start, wait,
+}
+import ./helpers { address_of, join, new_project, reviewer, upload, with_server }
+
+with scenarios
+
+fn refuse_only(name: Str, code: Int) {
+  set_peer_behavior("smtp", Behavior { response: :status(code), path: address_of(name) })
+}
+
+// How many mails Ann, Rae and Rob have each had.
+fn counts(since: Checkpoint) -> List<Int> {
+  ["ann", "rae", "rob"].map(name => since.outgoing_calls("MAIL {address_of(name)}").size)
+}
+
+test "notices that a wrongly set up relay refused arrive once it's put right" {
+  (refused_for, to_rae) = each((72h - 1m, 1), (73h, 0))
+  with_server(() => {
+    (ann, _, _) = (join("ann"), reviewer("rae", "animal_care"), reviewer("rob", "animal_care"))
+    var since = checkpoint()
+    set_peer("smtp", :status(550))
+    path = new_project(ann, ["animals"])
+    _ = upload(ann, path, "A")
+    wait(48h)
+    start([])
+    set_peer("smtp", :ok)
+    wait(1h)
+    expect counts(since) == [2, 2, 2]
+    expect ["ann", "rae", "rob"].map(
+      name => last_as_reply(since.outgoing_calls("MAIL {address_of(name)}")).header("subject")
+    )
+      == [
+        "[in review] Mazes by ann",
+        "[animal-care board: approval needed] Mazes by ann",
+        "[animal-care board: approval needed] Mazes by ann",
+      ]
+
+    since = checkpoint()
+    refuse_only("rae", 550)
+    _ = upload(ann, path, "B")
+    wait(1m)
+    expect counts(since) == [1, 0, 1]
+    wait(refused_for - 1m, jumps: 500)
+    set_peer("smtp", :ok)
+    wait(1h)
+    expect counts(since) == [1, to_rae, 1]
+  })
+}
