@@ -48,3 +48,47 @@ test "notices that a wrongly set up relay refused arrive once it's put right" {
     expect counts(since) == [1, to_rae, 1]
   })
 }
+
+// These are the replies that SMTP has for "not now" and for "no".
+type Code = Int where 421 <= it <= 556 and it % 100 <= 56
+type Minutes = Int where 0 <= it < 72 * 60
+
+test "whatever the relay refuses with, for less than three days, no notice is lost" (
+  code: Code,
+  is_only_rae: Bool,
+  minutes: Minutes,
+) {
+  set_time_limit(120s)
+  with_server(() => {
+    (ann, _, _) = (join("ann"), reviewer("rae", "animal_care"), reviewer("rob", "animal_care"))
+    since = checkpoint()
+    if is_only_rae { refuse_only("rae", code) } else { set_peer("smtp", :status(code)) }
+    _ = new_project(ann, ["animals"])
+    wait(1s + 1m * minutes, jumps: 20)
+    set_peer("smtp", :ok)
+    wait(1h, jumps: 20)
+    expect counts(since) == [1, 1, 1]
+  })
+}
+
+test "however many of one person's notices are refused, the others' go at once" {
+  set_time_limit(120s)
+  code = each(421, 450, 452, 500, 530, 535, 550, 552, 553, 554)
+  with_server(() => {
+    (ann, _, _) = (join("ann"), reviewer("rae", "animal_care"), reviewer("rob", "animal_care"))
+    since = checkpoint()
+    refuse_only("rae", code)
+    var due = 0
+    for pause in [0s, 0s, 5m, 1h] {
+      wait(pause, jumps: 20)
+      for _ in 0..20 { _ = new_project(ann, ["animals"]) }
+      due += 20
+      wait(1m)
+      expect counts(since) == [due, 0, due]
+    }
+
+    set_peer("smtp", :ok)
+    wait(1h)
+    expect counts(since) == [due, due, due]
+  })
+}
