@@ -24,6 +24,7 @@
 11. A handover changes no project's flags, files, decisions or status.
 12. A refused handover changes nothing.
 13. Nobody decides on a project that is, or ever was, theirs.
+14. No notice is given up for a relay's refusal or outage before three days have passed.
 
 ## Other rules
 - A project with no protocol isn't cleared, even if it has no flags.
@@ -74,8 +75,10 @@
   disabled.
 - The organizer isn't told of a notice that's given up, a board with no reviewer, or the projects of
   a teacher who has left.
-- A notice may arrive twice. It's given up if it can't be sent for three days, or at once if the
-  relay refuses its address or its text.
+- A notice may arrive twice. Its three days count from its first try that fails. One that an earlier
+  release gave up isn't sent again.
+- A notice that the relay refuses holds up nobody else's. But all of them wait while the relay is
+  down, or refuses the server's login or its sender.
 - Only the organizer whose address the server is running with disables or enables another
   organizer, and nobody disables her. The rest get 403. With a teacher's or a reviewer's address, or
   none, nobody can. A restart enables nobody, even the organizer whom it names.

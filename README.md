@@ -23,6 +23,9 @@ It listens on `HOST`:`PORT` (127.0.0.1:8080), and keeps its data in the folder `
 `SMTP=log` prints mail in the log. To send it, set `SMTP` to a relay's host:port, and if it needs a
 login, `SMTP_LOGIN` to user:password@host. When it's deployed, set `HOSTS` to the server's names.
 
+A notice that can't be sent, or that the relay refuses for any reason, is tried again for three days,
+and then given up. It arrives within an hour of the relay accepting mail again.
+
 To replace the organizer, restart with her successor's `ORGANIZER_EMAIL` and `ORGANIZER_PASSWORD`.
 A successor needs an address with no account, since a teacher's or a reviewer's makes nobody an
 organizer. The former one keeps her rights until her successor disables her.
@@ -179,6 +182,8 @@ handovers, and crashes.
   After each step, earlier writes are repeated, and everyone's lists, queues, histories, downloads,
   live events and number of mails are compared with a plain model.
 - Generated restarts under different organizers' addresses check who may disable and enable whom.
+- The relay refuses everyone or one reviewer, with any code and for up to three days, and every notice
+  has to arrive.
 - After any two changes to a project, with mail held up, each person's last mail has to be true.
 - Outsiders try every route but logging in, with and without a project that's hidden from them, and
   have to be sent the same. That covers a list's pages and cursors, which the proofs don't.

@@ -35,7 +35,7 @@ fn add_routes(edit router: http.Router<Text>, sender: smtp.Address) {
   reviews.add_routes(edit router)
   router.health("/healthz", () => true)
   router.background(() => accounts.mail_codes(sender.as_str()))
-  router.background(() => notices.send_queued(sender))
+  router.background(() => notices.send_queued(mail_relay(), sender))
 }
 
 fn sign_in(request: http.SignInRequest) -> auth.SignIn<Text> {

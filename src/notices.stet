@@ -216,10 +216,10 @@ inline fn add_job(edit tx: Tx, teacher_id: Str, notice: Notice) {
 // ## What they're told
 
 // Sends the queued notices until the server stops.
-pub fn send_queued(sender: smtp.Address) {
+pub fn send_queued(relay: mail.Relay, sender: smtp.Address) {
   // Each owner's go one at a time, or a slow notice could be overtaken by newer news.
   options = jobs.Options { max_concurrent_per_owner: 1 }
-  Notices {}.run_calls(database, :one_peer, job => send(sender, job), options)
+  Notices {}.run_calls(database, :one_peer, job => send(relay, sender, job), options)
 }
 
 // The project may have been handed over while its teacher's notice was waiting.
@@ -230,7 +230,7 @@ fn Notice.current_recipient(self, state: State) -> Text {
 
 // Jobs run in any order, so a notice says where the project stands as it's sent. Otherwise a
 // delayed "cleared" could arrive after the news that it no longer is.
-fn send(sender: smtp.Address, job: jobs.Job<Notice>) {
+fn send(relay: mail.Relay, sender: smtp.Address, job: jobs.Job<Notice>) {
   (notice, state) = (job.value, database.state())
   recipient =
     database.members().get(notice.current_recipient(state)) else panic("members aren't removed")
@@ -258,13 +258,27 @@ fn send(sender: smtp.Address, job: jobs.Job<Notice>) {
   address = smtp.Address.parse_international(recipient.name)
     else fail jobs.give_up(error.other("the recipient's address can't be mailed"))
 
-  // There's no key, since the text may differ from one try to the next.
-  jobs.require_sent(mail.try_send("", smtp.Mail {
+  // It has no fixed id, since the text may differ from one try to the next.
+  deliver(relay, smtp.Mail {
     sender: smtp.Mailbox { name: "Science fair safety review", address: sender },
     to: [smtp.Mailbox { name: "", address }],
     subject: "[{summary}] {title}",
     text,
-  }))
+  })
+}
+
+// Fails unless the relay takes the mail, so that the queue tries again for its three days.
+fn deliver(relay: mail.Relay, message: smtp.Mail) {
+  sent = mail.send(relay, message, mail.Options { command_timeout: 20s })
+  is_for_this_mail = sent is :retry(receipt) and receipt.stage is :recipients | :data | :end_of_data
+  match mail.verdict(sent) {
+    // A relay that's wrongly set up refuses in the same words as for a bad address.
+    :give_up(refusal, _) => fail refusal
+
+    // The queue pauses for a relay that's busy or refuses our login, but mustn't for one person.
+    :busy(refusal) if is_for_this_mail => fail error.other("{refusal}")
+    verdict => jobs.require_sent(verdict)
+  }
 }
 
 // Keeps what a person wrote from starting a line of its own, which would read as the fair's.
