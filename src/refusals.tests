@@ -92,3 +92,22 @@ test "however many of one person's notices are refused, the others' go at once" 
     expect counts(since) == [due, due, due]
   })
 }
+
+// Some relays take seconds to refuse an address. A scene's refuses at once, so here it's slow to
+// accept the notices that it had refused.
+test "slow tries of one person's notices hold up nobody else's" {
+  with_server(() => {
+    (ann, _, _) = (join("ann"), reviewer("rae", "animal_care"), reviewer("rob", "animal_care"))
+    refuse_only("rae", 550)
+    for _ in 0..40 { _ = new_project(ann, ["animals"]) }
+    wait(2s)
+    set_peer("smtp", :slow(5s))
+    wait(20s)
+
+    since = checkpoint()
+    _ = new_project(ann, ["animals"])
+    wait(1m)
+    [to_ann, to_rae, to_rob] = counts(since) else panic("there are three people")
+    expect to_ann == 1 and to_rob == 1 and 0 < to_rae < 40
+  })
+}
