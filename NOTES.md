@@ -60,9 +60,9 @@
 - A board's live event comes when a project joins its queue, leaves it, or changes while it's there,
   as by a handover. The stream ends when its reviewer is unseated, and in about 30 seconds if they
   log out or are disabled.
-- A notice says where the project stands, and who its teacher is, as it's sent. The notices about
-  the projects that one person registered go to the relay one at a time, whoever has them now, so
-  the last one has the latest news.
+- A notice says where the project stands, and who its teacher is, as it's sent. Each reviewer's or
+  organizer's notices go to the relay one at a time, so the last one has the latest news. So do the
+  teacher's notices about the projects that one person registered, whoever has them now.
 - A handover mails nobody. But a teacher's notice that's still waiting then goes to the new teacher,
   and not to the old one.
 - In a notice, a title or a student's name stays on one line, and every line of a comment is quoted.

@@ -128,10 +128,10 @@ fn reviewers_told(state: State, was: Project?, now: Project, board: Board) -> Li
 
 // Queues a notice for each reviewer whom the change concerns, and for the teacher.
 pub fn queue(state: State, edit tx: Tx, id: Str, was: Project?, now: Project) {
-  claim before add_job(_, owner, notice) {
+  claim before add_job(_, first_teacher_id, notice) {
     notice.project_id == id
       and is_owed(state, was, now, notice.recipient_id, notice.board)
-      and now.registered_by() == owner
+      and now.registered_by() == first_teacher_id
   }
 
   claim every (person_id, board) in recipients(state, was, now) {
@@ -167,9 +167,9 @@ fn newly_dropped(was: Project?, now: Project) -> List<Board> {
 
 // Queues one notice for each organizer, if the change drops any objection.
 pub fn queue_for_organizers(edit tx: Tx, id: Str, was: Project?, now: Project) {
-  claim before add_job(_, owner, notice) {
+  claim before add_job(_, first_teacher_id, notice) {
     notice.project_id == id
-      and owner == now.registered_by()
+      and first_teacher_id == now.registered_by()
       and notice.dropped == newly_dropped(was, now)
       and not notice.dropped.is_empty()
       and any member in (old tx).members.list().items {
@@ -202,15 +202,22 @@ pub fn queue_for_organizers(edit tx: Tx, id: Str, was: Project?, now: Project) {
   }
 }
 
-// A project's jobs are all its first teacher's, so that one busy teacher doesn't delay the others'
-// mail, and so that `send_queued` can keep a project's mail in order, even across a handover.
-inline fn add_job(edit tx: Tx, teacher_id: Str, notice: Notice) {
+fn Notice.is_for_teacher(self) -> Bool { @board is none and @dropped.is_empty() }
+
+// `send_queued` keeps each owner's jobs in order. Each recipient is an owner, so that a relay that's
+// slow to refuse one delays no other. But a handover can change whom a teacher's notice goes to, so
+// those are all the first teacher's.
+fn Notice.owner(self, first_teacher_id: Str) -> Text {
+  if @is_for_teacher() { first_teacher_id } else { "to {@recipient_id}" }
+}
+
+inline fn add_job(edit tx: Tx, first_teacher_id: Str, notice: Notice) {
   claim jobs.Queue.add called
 
   // A claim can't read the job's value, so that it's `notice` is only tested.
-  claim before jobs.Queue.add(_, _, owner, _) { owner == teacher_id }
+  claim before jobs.Queue.add(_, _, owner, _) { owner == notice.owner(first_teacher_id) }
 
-  Notices {}.add(edit tx, teacher_id, notice)
+  Notices {}.add(edit tx, notice.owner(first_teacher_id), notice)
 }
 
 // ## What they're told
@@ -224,7 +231,7 @@ pub fn send_queued(relay: mail.Relay, sender: smtp.Address) {
 
 // The project may have been handed over while its teacher's notice was waiting.
 fn Notice.current_recipient(self, state: State) -> Text {
-  if @board is not none or not @dropped.is_empty() { return @recipient_id }
+  if not @is_for_teacher() { return @recipient_id }
   state.teacher_of(@project_id) else @recipient_id
 }
 

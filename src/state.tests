@@ -314,8 +314,8 @@ test "a change to several projects queues the notices of each" {
   saved_state.run_rules(before, after, edit tx)
   expect tx.broken_rule is some(refusal) and "{refusal}".contains(unrecorded)
 
-  // for Ann, Rae and Rob, of the mice and the fish
-  expect SavedNotices {}.count_for(tx, "ann") == 6
+  // of the mice and the fish
+  for owner in ["ann", "to rae", "to rob"] { expect SavedNotices {}.count_for(tx, owner) == 2 }
 }
 
 test "a tally starts afresh after a day, or if the clock is set back" {
