@@ -204,9 +204,9 @@ pub fn queue_for_organizers(edit tx: Tx, id: Str, was: Project?, now: Project) {
 
 fn Notice.is_for_teacher(self) -> Bool { @board is none and @dropped.is_empty() }
 
-// `send_queued` keeps each owner's jobs in order. Each recipient is an owner, so that a relay that's
-// slow to refuse one delays no other. But a handover can change whom a teacher's notice goes to, so
-// those are all the first teacher's.
+// `send_queued` keeps each owner's jobs in order. Each recipient is an owner, so that a relay
+// that's slow to refuse one delays no other. But a handover can change whom a teacher's notice goes
+// to, so those are all the first teacher's.
 fn Notice.owner(self, first_teacher_id: Str) -> Text {
   if @is_for_teacher() { first_teacher_id } else { "to {@recipient_id}" }
 }

@@ -3,8 +3,8 @@ import server/scenarios {
   Checkpoint, Reply, checkpoint, last_as_reply, power_loss, set_peer, start, wait,
 }
 import ./helpers {
-  address_of, decide, hand_over, id_of, join, new_project, organizer, reviewer, set_flags, upload,
-  with_server,
+  address_of, decide, hand_over, id_of, join, new_project, organizer, register_as, reviewer,
+  set_disabled, set_flags, upload, with_server,
 }
 
 with scenarios
@@ -376,6 +376,39 @@ test "a teacher's notice that's still waiting at a handover goes to the new teac
       set_peer("smtp", :ok)
       wait(15m)
     }) == ["bo [sent back]", "rae [animal-care board: sent back]"]
+  })
+}
+
+test "a handover tells the new teacher of a send-back that reached no teacher" {
+  with_server(() => {
+    (olga, ann, bo) = (organizer(), join("ann"), join("bo"))
+    (rae, _) = (reviewer("rae", "animal_care"), reviewer("rob", "animal_care"))
+    (ann_id, bo_id) = (id_of(ann), id_of(bo))
+    paths = ["Mice", "Fish", "Ants"].map(title => register_as(ann, title, ["animals"]))
+    for path in paths { _ = upload(ann, path, "A") }
+    (mice, fish, ants) = (paths[0], paths[1], paths[2])
+    _ = decide(rae, fish, "animal_care", "approve", "A")
+    _ = decide(rae, ants, "animal_care", "send_back", "A")
+    _ = ann.delete(ants)
+    _ = set_disabled(olga, ann_id, true)
+    _ = decide(rae, mice, "animal_care", "send_back", "A", "How large is the cage?")
+    wait(5s)
+
+    expect mails_after(() => { expect hand_over(olga, ann_id, ann_id).status() == 400 }).is_empty()
+    since = checkpoint()
+    expect mails_after(() => { _ = hand_over(olga, ann_id, bo_id) }) == ["bo [sent back] Mice"]
+    lines = last_lines(since, "bo")
+    expect lines[2].ends_with(": The project was handed to you.")
+    expect lines[3..].join("\n") == """
+      Where it stands now: sent back
+      - human-subjects board: not required
+      - animal-care board: sent back
+        > How large is the cage?
+      - scientific review committee: not required
+      """
+
+    expect mails_after(() => { expect hand_over(olga, ann_id, bo_id).status() == 200 }).is_empty()
+    expect olga.get(ants).text_at("teacher_id") == ann_id
   })
 }
 
