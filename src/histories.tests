@@ -325,7 +325,7 @@ fn Run.step(edit self, slot: Slot, action: Action) {
   @check_repeats()
   wait(1s)
 
-  mailed = @fair.mailed_since(earlier, id)
+  mailed = @fair.entries.flat_map(entry => @fair.mailed_since(earlier, entry.id))
   for person in Person.all {
     expect since.outgoing_calls("MAIL {address_of(person.name)}").size
       == mailed.count(recipient => recipient == person)

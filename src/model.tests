@@ -169,7 +169,8 @@ pub fn Fair.mailed_since(self, earlier: Fair, id: Str) -> List<Person> {
   })
 
   var mailed = panels.flat_map(panel => @reviewers(panel))
-  if not panels.is_empty() { mailed.push(now.teacher) }
+  is_handed_a_send_back = was.teacher != now.teacher and now.status() == "sent_back"
+  if not panels.is_empty() or is_handed_a_send_back { mailed.push(now.teacher) }
   if now.dropped().any(panel => not was.dropped().has(panel)) { mailed.push(:olga) }
   mailed
 }

@@ -92,8 +92,15 @@ Notices is jobs.Queue {
 spec fn is_owed(state: State, was: Project?, now: Project, person_id: Text, board: Board?) -> Bool {
   match board {
     some(own) => concerns(own, was, now) and state.sits_on(own, person_id)
-    none => now.teacher_id == person_id and any other: Board { concerns(other, was, now) }
+    none => now.teacher_id == person_id
+      and ((is_to_revise(person_id, now) and not is_to_revise(person_id, was))
+        or any other: Board { concerns(other, was, now) })
   }
+}
+
+// Whether this person is the one who has to tell the student to revise.
+spec fn is_to_revise(person_id: Text, project: Project?) -> Bool {
+  project?.teacher_id == person_id and any board: Board { is_sent_back(board, project) }
 }
 
 // Returns each person who's owed a notice, with the board that it's about.
