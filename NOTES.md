@@ -1,9 +1,9 @@
 # Notes
 
 ## Open questions
-1. **Should a handover move withdrawn projects too?** It's meant to pass on all of a person's
-   projects, but by rule 9 a withdrawn one never changes again. Today those stay with the old
-   teacher, who still sees them unless she's disabled, and the new teacher doesn't.
+1. **Should an old teacher who may no longer see a project get 403 `own_project` for a decision on
+   it?** Any decision of hers is meant to. But by rule 6 the project is hidden from her, so today she
+   gets 404, as if it didn't exist.
 
 ## Rules that must always hold
 1. A project is cleared only when every board that its current flags require has approved its
@@ -63,8 +63,9 @@
 - A notice says where the project stands, and who its teacher is, as it's sent. Each reviewer's or
   organizer's notices go to the relay one at a time, so the last one has the latest news. So do the
   teacher's notices about the projects that one person registered, whoever has them now.
-- A handover mails nobody. But a teacher's notice that's still waiting then goes to the new teacher,
-  and not to the old one.
+- A handover sends the new teacher one notice for each moved project that's sent back, whether or
+  not the old teacher was told, and causes no other mail. A teacher's notice that's still waiting,
+  even an earlier handover's, goes to the new teacher too, and not to the old one.
 - In a notice, a title or a student's name stays on one line, and every line of a comment is quoted.
   Control characters and marks of direction become spaces.
 - A dropped objection is a board that the project no longer needs, and whose latest decision on it
@@ -88,6 +89,8 @@
   and the organizer see it. Its teacher's further changes get 409 `withdrawn`. The list leaves it
   out, unless `?status=withdrawn` or `?dropped=true` asks for it.
 - A project's title and student can't be changed.
+- Withdrawn projects stay with the old teacher at a handover. She still sees them unless she's
+  disabled, and the new teacher doesn't.
 - A handover keeps each project's place in lists and queues. The old teacher then sees it only if
   she's the organizer or sits on a board that it needs.
 - A handover is refused, in this order, with 403 for anyone but the organizer, 404 for an unknown

@@ -5,7 +5,8 @@ hazard flags require. A teacher uploads the protocol as a PDF, and reviewers app
 back. A revised file revokes the older one's approvals. Reviewers' queues update live, and the
 teacher and the reviewers concerned are emailed whenever the needed approvals change. Each
 project keeps its history and every file that it has had, even after it's withdrawn. When a
-teacher leaves, the organizer hands her projects to someone else, and their reviews carry on.
+teacher leaves, the organizer hands her projects to someone else, and their reviews carry on. He's
+emailed about each one that's sent back.
 
 | Hazard flag | Board |
 |-|-|
@@ -114,8 +115,8 @@ refused by a limit, such as the one on a person's changes in a day.
   leaves the new teacher at most 1,000 projects.
 - It moves and lists just the old teacher's projects that aren't withdrawn. Each gets the new
   teacher and one entry, and no other project, history or earlier file changes.
-- Refusing a teacher who isn't valid is only tested. So are the order of `moved`, that nobody is
-  mailed, and that a refused handover saves nothing.
+- Refusing a teacher who isn't valid is only tested. So are the order of `moved`, and that a
+  refused handover saves nothing.
 
 **Whatever the route,** including one that's added later:
 - Only its teacher changes a project's flags or file or withdraws it, and its title and student
@@ -159,7 +160,8 @@ refused by a limit, such as the one on a person's changes in a day.
 - A change concerns a board exactly when the board starts or stops being required, or while it's
   required, its verdict or the file changes.
 - Each reviewer on such a board is due a notice. So is the teacher, if the change concerns any
-  board. Nobody else is, so each of them could see the project before the change or after it.
+  board, or hands her a project that's sent back. Nobody else is, so each of them could see the
+  project before the change or after it.
 - When a change drops objections, each organizer is also due a notice, which names just the boards
   that it dropped. Nobody else is due that one.
 - Only who is due a notice is proved. That every change queues its notices, once each, is only

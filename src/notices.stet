@@ -1,6 +1,6 @@
-// The emails that say that the approvals a project needs have changed, or that it has dropped an
-// objection. Each is saved as a job in the change that causes it, so neither a crash nor the
-// relay's outage loses one.
+// The emails that say that the approvals a project needs have changed, that it has dropped an
+// objection, or that it was handed over while it's sent back. Each is saved as a job in the change
+// that causes it, so neither a crash nor the relay's outage loses one.
 import error
 import json { Json }
 import smtp
@@ -57,11 +57,13 @@ table Event     | sentence: Str {
   revised       | "A revised protocol was uploaded, which revoked any approvals of the older file."
   decided       | "A board gave its decision."
   withdrawn     | "The project was withdrawn."
+  handed_over   | "The project was handed to you."
 }
 
 fn event_between(was: Project?, now: Project) -> Event {
   earlier = was else return :registered
   if now.is_withdrawn { return :withdrawn }
+  if earlier.teacher_id != now.teacher_id { return :handed_over }
   if earlier.flags != now.flags { return :flags_changed }
   if earlier.protocol == now.protocol { return :decided }
   if earlier.protocol is none { :uploaded } else { :revised }
@@ -116,7 +118,8 @@ fn recipients(state: State, was: Project?, now: Project) -> List<(Text, Board?)>
     }
   }
 
-  if not Board.all.any(board => concerns(board, was, now)) { return [] }
+  inherits_send_back = was?.teacher_id != now.teacher_id and now.status() is :sent_back
+  if not inherits_send_back and not Board.all.any(board => concerns(board, was, now)) { return [] }
 
   var found: List<(Text, Board?)> = [(now.teacher_id, none)]
   for board in Board.all { found.append(reviewers_told(state, was, now, board)) }

@@ -372,10 +372,12 @@ test "a teacher's notice that's still waiting at a handover goes to the new teac
     expect hand_over(olga, ann_id, id_of(bo)).status() == 200
     if has_left { _ = olga.patch("/people/{ann_id}", `{"disabled":true}`) }
     wait(1m)
+
+    // One of Bo's is the handover's own.
     expect mails_after(() => {
       set_peer("smtp", :ok)
       wait(15m)
-    }) == ["bo [sent back]", "rae [animal-care board: sent back]"]
+    }) == ["bo [sent back]", "bo [sent back]", "rae [animal-care board: sent back]"]
   })
 }
 
