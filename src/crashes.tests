@@ -38,20 +38,28 @@ test "whatever fails, a revision is saved whole, with its revocation, entry and 
   })
 }
 
-test "whatever fails, a handover moves every project, each with its entry, or none" {
+test "whatever fails, a handover moves every project, each with its entry and mail, or none" {
   set_time_limit(120s)
   with_server(() => {
     (olga, ann, bo) = (organizer(), join("ann"), join("bo"))
     (ann_id, bo_id) = (id_of(ann), id_of(bo))
-    paths = [new_project(ann, []), new_project(ann, [])]
+    paths = [new_project(ann, []), new_project(ann, ["animals"])]
+    _ = upload(ann, paths[1], "one")
+    _ = decide(reviewer("rae", "animal_care"), paths[1], "animal_care", "send_back", "one")
+    wait(5s)
+    since = checkpoint()
     reply = simulate(() => hand_over(olga, ann_id, bo_id))
 
     wait(1m)
     is_moved = olga.get(paths[0]).text_at("teacher_id") == bo_id
     if reply.end is :status(200) { expect is_moved }
-    for path in paths {
+    for (path, entries) in [(paths[0], 1), (paths[1], 3)] {
       expect olga.get(path).text_at("teacher_id") == if is_moved { bo_id } else { ann_id }
-      expect olga.get("{path}/history").int_at("items.size") == if is_moved { 2 } else { 1 }
+      expect olga.get("{path}/history").int_at("items.size")
+        == entries + if is_moved { 1 } else { 0 }
     }
+
+    wait(30m, jumps: 10)
+    expect since.outgoing_calls("MAIL bo@example.com").is_empty() == not is_moved
   })
 }

@@ -1,8 +1,11 @@
 // Runs the largest handover through the built server. It has a teacher's most projects, each with
-// the longest names, and the longest comment from every board.
+// the longest names, and the longest comment from every board. Each is sent back, so each is
+// mailed.
 import exec
+import io
 import json { Json }
 import settings
+import tasks
 import web
 import ./built { hand_over, invite, join, log_in, start, upload }
 
@@ -25,19 +28,29 @@ fn add_largest_project(teacher: web.Client, reviewer: web.Client) -> Text {
 
   sha256 =
     teacher.get_json<Project>("/projects/{id}").protocol?.sha256 else panic("it has no protocol")
-  approval = json.object()
-    .put("verdict", "approve")
+  send_back = json.object()
+    .put("verdict", "send_back")
     .put("sha256", sha256)
     .put("comment", "🐁".repeat(4_000))
     .finish()
   for board in boards {
     _ = reviewer.request("/projects/{id}/decisions/{board}", web.Request {
       method: "PUT",
-      body: :json(approval),
+      body: :json(send_back),
     })
   }
 
   id
+}
+
+// With SMTP=log, each notice is in the log. The kill may have had one sent twice.
+fn wait_for_notices() {
+  for _ in 0..120 {
+    if io.read_text("server.log").count("was handed to you") >= most_projects { return }
+    _ = tasks.sleep(1s)
+  }
+
+  panic("the new teacher wasn't told of every project")
 }
 
 fn main() {
@@ -60,7 +73,7 @@ fn main() {
   server = start()
   for id in ids {
     project = olga.get_json<Project>("/projects/{id}")
-    if project.teacher_id != bo_id or project.status != "cleared" {
+    if project.teacher_id != bo_id or project.status != "sent_back" {
       panic("a project isn't as it was handed over")
     }
 
@@ -68,5 +81,6 @@ fn main() {
     if entries.size != 6 or entries[5].kind != "handed_over" { panic("a handover's entry is lost") }
   }
 
+  wait_for_notices()
   _ = exec.stop(server, :term, 10s)
 }
