@@ -4,7 +4,7 @@ import json
 import sha256
 import server/scenarios {
   Reply, TestClient, anonymous, as_user, becomes_true, checkpoint, last_as_reply,
-  mail_relay_address, start,
+  mail_relay_address, main_host, read_file_bytes, remove_file, start, write_file,
 }
 import ./main
 
@@ -99,6 +99,24 @@ pub fn url_of(path: Str, file: Str) -> Text { "{path}/protocol/{hash_of(file)}" 
 // Uploads a PDF that holds this text.
 pub fn upload(teacher: TestClient, path: Str, text: Str) -> Reply {
   teacher.call_with_bytes("PUT", "{path}/protocol", pdf(text))
+}
+
+pub type Damage = cut_short | missing | altered
+
+// Damages each whole copy on the disk of the PDF that holds this text.
+pub fn damage(text: Str, how: Damage) {
+  for path in main_host().edit_disk(disk => disk.files.keys()) {
+    var stored = read_file_bytes(path) else continue
+    at = stored.find_bytes(pdf(text)) else continue
+    match how {
+      :cut_short => write_file(path, stored[..12])
+      :missing => remove_file(path)
+      :altered => {
+        stored[at] += 1
+        write_file(path, stored)
+      }
+    }
+  }
 }
 
 // Invites someone, and seats them on a board.

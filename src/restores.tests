@@ -1,0 +1,56 @@
+// A teacher sends a file again after its stored copy was damaged, as by an incomplete restore.
+import server/scenarios { checkpoint, count_files_containing, send_sigterm, start, wait }
+import ./helpers {
+  Damage, address_of, damage, decide, join, new_project, pdf, reviewer, upload, url_of, with_server,
+}
+
+with scenarios
+
+fn restart_with_damage(text: Str, how: Damage) {
+  wait(5s)
+  send_sigterm()
+  damage(text, how)
+  start([])
+}
+
+test "sending the current file again mends its stored copy, and isn't a revision" {
+  how = each(Damage.all)
+  with_server(() => {
+    (ann, rae) = (join("ann"), reviewer("rae", "animal_care"))
+    path = new_project(ann, ["animals"])
+    _ = upload(ann, path, "A")
+    approved = decide(rae, path, "animal_care", "approve", "A")
+    restart_with_damage("A", how)
+    expect ann.get(url_of(path, "A")).status() == 503
+
+    since = checkpoint()
+    expect upload(ann, path, "A").status() == 200
+    expect ann.get(url_of(path, "A")).body == pdf("A")
+    start([])
+    expect rae.get(url_of(path, "A")).body == pdf("A")
+    expect ann.get(path).body == approved.body and approved.text_at("status") == "cleared"
+    expect ann.get("{path}/history").int_at("items.size") == 3
+    wait(5m)
+    expect since.outgoing_calls("MAIL").is_empty()
+    expect count_files_containing("%PDF") == 1
+  })
+}
+
+test "going back to an earlier file whose copy was lost is a revision, and both download" {
+  with_server(() => {
+    (ann, _, _) = (join("ann"), reviewer("rae", "animal_care"), reviewer("rob", "animal_care"))
+    path = new_project(ann, ["animals"])
+    for text in ["A", "B"] { _ = upload(ann, path, text) }
+    restart_with_damage("A", :missing)
+
+    since = checkpoint()
+    expect upload(ann, path, "A").text_at("status") == "in_review"
+    expect ann.get("{path}/history").int_at("items.size") == 4
+    wait(5s)
+    for name in ["ann", "rae", "rob"] {
+      expect since.outgoing_calls("MAIL {address_of(name)}").size == 1
+    }
+
+    for text in ["A", "B"] { expect ann.get(url_of(path, text)).body == pdf(text) }
+  })
+}
