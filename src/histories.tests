@@ -1,10 +1,12 @@
 // Generated histories of a whole fair, through the real routes. After each step, what everyone is
 // shown, mailed and told live is compared with src/model.tests.
 import json { Json }
-import server/scenarios { OpenStream, Reply, TestClient, checkpoint, kill, start, wait }
+import server/scenarios {
+  OpenStream, Reply, TestClient, checkpoint, count_files_containing, kill, start, wait,
+}
 import ./helpers {
-  address_of, decide, hand_over, hash_of, id_of, join, organizer, pdf, register, set_flags, upload,
-  with_server,
+  Damage, address_of, damage, decide, hand_over, hash_of, id_of, join, organizer, pdf, register,
+  set_flags, upload, with_server,
 }
 import ./model { Edit, Entry, Fair, Flag, Line, Panel, Person, Plan, Vote }
 
@@ -92,6 +94,7 @@ type Action =
   | try_handover(Person, Person, Person)
   | try_edit(Person, Edit)
   | try_decision(Person, Panel, Vote, Plan)
+  | damage(Plan, Damage)
   | restart
 
 type Write = project_edit(Edit) | decision(Panel, Vote, Plan)
@@ -215,6 +218,10 @@ fn Run.act(edit self, slot: Slot, action: Action) {
     :try_handover(by, from, to) => @hand_over(by, from, to)
     :try_edit(person, change) => @edit_project(person, id, change)
     :try_decision(person, panel, vote, plan) => @decide(person, id, panel, vote, plan)
+    :damage(plan, how) => {
+      damage(plan.name, how)
+      @fair.damage(plan)
+    }
     :restart => @restart()
   }
 }
@@ -297,11 +304,24 @@ fn Run.check_files(self, id: Str) {
     for plan in Plan.all {
       reply = @client(person).get("/projects/{id}/protocol/{hash_of(plan.name)}")
       if found is some(entry) and @fair.can_see(person, entry) and entry.plans.has(plan) {
-        expect reply.body == pdf(plan.name)
+        if @fair.damaged.has((entry.id, plan)) {
+          expect reply.status() == 503
+        } else {
+          expect reply.body == pdf(plan.name)
+        }
       } else {
         expect reply.status() == 404
       }
     }
+  }
+}
+
+// Each project's file is on the disk once, so it counts once toward a quota.
+fn Run.check_copies(self) {
+  for plan in Plan.all {
+    expect count_files_containing(pdf(plan.name)) == @fair.entries.count(
+      entry => entry.plans.has(plan) and not @fair.damaged.has((entry.id, plan))
+    )
   }
 }
 
@@ -337,6 +357,7 @@ fn Run.step(edit self, slot: Slot, action: Action) {
   }
 
   @check_lists()
+  @check_copies()
 
   // A handover may also move other slots' projects.
   others = @fair.entries.filter(entry => entry.id != id and earlier.find(entry.id) != entry)

@@ -81,8 +81,14 @@ pub fn Entry.dropped(self) -> List<Panel> {
   })
 }
 
-// `entries` are in the order that they were registered.
-pub data Fair { entries: List<Entry> = [], seats: Set<(Panel, Person)> = Set(), changes: Int = 0 }
+// `entries` are in the order that they were registered. `damaged` has each file, with its project's
+// id, that was damaged on the disk and hasn't been uploaded since.
+pub data Fair {
+  entries: List<Entry> = [],
+  seats: Set<(Panel, Person)> = Set(),
+  changes: Int = 0,
+  damaged: Set<(Text, Plan)> = Set(),
+}
 
 pub fn Fair.find(self, id: Str) -> Entry? { @entries.first_where(entry => entry.id == id) }
 
@@ -110,6 +116,7 @@ pub fn Fair.edit_entry(edit self, by: Person, id: Str, change: Edit) -> Int {
   if by != @entries[at].teacher { return 403 }
   if @entries[at].is_withdrawn { return 409 }
   @changes += 1
+  if change is :upload(plan) { _ = @damaged.swap_remove((Text(id), plan)) }
   match change {
     :set_flags(flags) => if @entries[at].flags != flags {
       @entries[at].flags = flags
@@ -156,6 +163,12 @@ pub fn Fair.hand_over(edit self, by: Person, from: Person, to: Person) -> (Int, 
   }
 
   (200, moved)
+}
+
+pub fn Fair.damage(edit self, plan: Plan) {
+  for entry in @entries {
+    if entry.plans.has(plan) { @damaged.add((entry.id, plan)) }
+  }
 }
 
 // Who is mailed as one project goes from how it was in `earlier` to how it is here, once for each

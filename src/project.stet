@@ -167,7 +167,8 @@ pub fn Project.set_flags(edit self, flags: Set<Hazard>) {
 
 // Sending the current file again isn't a revision, so it changes nothing.
 pub fn Project.upload(edit self, file: File, now: Moment) {
-  claim @protocol is some(current) and current.file.sha256 == file.sha256
+  // It's the copy that was sent that's kept, since an older one may have been damaged.
+  claim @protocol is some(current) and current.file == file
   claim identical(self, Project { ..old self, protocol: @protocol, decisions: @decisions })
   claim if (old @protocol)?.file.sha256 == some(file.sha256) {
     identical(self, old self)

@@ -4,6 +4,7 @@ import server/attachments
 import server/http { Request, SignedIn }
 import server/rules
 import server/verbs { Verbs }
+import ./project { Project }
 import ./state { check_still_visible, database }
 import ./views
 
@@ -28,6 +29,8 @@ fn upload(caller: SignedIn<Text>, edit out: http.Stream, id: Str, request: Reque
     database,
     (state, tx) => state.own_project(caller, tx, id).teacher_id,
     (state, tx, file, _) => {
+      claim before Project.upload(_, kept, _) { kept == file }
+
       var project = state.own_project(caller, tx, id)
 
       // An earlier file's kept copy is used again, so that it counts once toward the quota.
