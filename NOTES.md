@@ -25,11 +25,15 @@
 12. A refused handover changes nothing.
 13. Nobody decides on a project that is, or ever was, theirs.
 14. No notice is given up for a relay's refusal or outage before three days have passed.
+15. A file downloads, byte for byte, once its upload is accepted, short of later damage to the disk.
 
 ## Other rules
 - A project with no protocol isn't cleared, even if it has no flags.
 - A project that has a protocol and no flags is cleared, even if a board had sent it back.
-- Uploading the very same file again isn't a revision. It revokes nothing and mails nobody.
+- Uploading the very same file again isn't a revision. It revokes nothing, mails nobody and keeps the
+  project's place in queues.
+- Each accepted upload replaces the project's stored copy of that file, which mends one that's
+  damaged and gets 503. A repeat under an idempotency key isn't a new upload, and mends nothing.
 - Going back to an earlier file is a revision, and needs new approvals. The project still keeps just
   one copy of that file. A decision on an earlier file is refused.
 - A second flag for the same board needs no new approval.
@@ -104,7 +108,7 @@
   files count. The server library also stops a teacher at 100,000 files, with 507. A teacher who
   reaches one of these goes on with a new account.
 - A project that's handed over counts toward its new teacher's 1,000, and no longer the old one's.
-  Its files go on counting toward the 10 GiB of whoever first uploaded them.
+  Its files go on counting toward the 10 GiB of whoever last uploaded each.
 - Each person can make 3,000 changes to projects in a day, which begins with their first. Past that
   they get 409. Registering, changing flags, uploading, deciding and withdrawing all count, unless
   they're refused or change nothing. A handover is one of the organizer's for each project it moves.

@@ -103,7 +103,8 @@ refused by a limit, such as the one on a person's changes in a day.
   board and its dropped objections are proved exactly too.
 - The flags require the boards in the table above, so adding one never removes a board. A withdrawn
   project needs none. Changing the flags never alters a decision.
-- Uploading a different file ends every approval and send-back.
+- Uploading a different file ends every approval and send-back. Sending the current one again keeps
+  them, and its time of upload. Either way, the copy that was sent becomes the current file.
 - A decision has the verdict and the hash that were sent.
 - A decision by one of the board's reviewers is accepted exactly when the board is required, the
   hash is the current file's, the reviewer isn't the teacher, and no other reviewer's send-back
@@ -124,8 +125,8 @@ refused by a limit, such as the one on a person's changes in a day.
 - A project's teacher changes only in a change by the organizer, whose entry is a handover that
   names both teachers. That change leaves its flags, file, decisions and status as they were.
 - No project is removed, and a withdrawn one never changes or gains an entry.
-- A change that alters a project adds exactly one entry, under the next number. The entry has the
-  true time, `by_id`, kind, flags, hash and status, and for a decision, the board, verdict and
+- A change that alters a project adds exactly one entry, under the next number, unless it only
+  replaces the stored copy of the current file, which adds none. The entry has the true time, `by_id`, kind, flags, hash and status, and for a decision, the board, verdict and
   comment that were saved. The address in `by` is only tested. So is the entry for a decision that
   repeats the last in the same instant, since that alters nothing.
 - No entry is ever altered or removed. A project keeps each file that it has had, under its hash,
@@ -135,8 +136,8 @@ refused by a limit, such as the one on a person's changes in a day.
   decided may be handed the project afterward.
 - Until its file is replaced, a send-back is lifted only by its author. It holds the project back
   only while its board is required, which the teacher's flags decide.
-- When a project joins a board's queue, leaves it or changes while it's there, the queue is marked
-  as changed. Sending the live event to its reviewers is only tested.
+- When a project joins a board's queue, leaves it or changes while it's there, other than in its
+  file's stored copy, the queue is marked as changed. Sending the live event to its reviewers is only tested.
 
 **What people are shown**
 - Looking a project up succeeds exactly for its teacher, the organizer and the reviewers of the
@@ -180,9 +181,10 @@ with the hash in its address. The rest is tested on the real server in a simulat
 PDF-only uploads, downloads, live events, mail, accounts, races between reviewers, uploads and
 handovers, and crashes.
 
-- Generated histories have three projects, changing seats, handovers, withdrawals and restarts.
-  After each step, earlier writes are repeated, and everyone's lists, queues, histories, downloads,
-  live events and number of mails are compared with a plain model.
+- Generated histories have three projects, changing seats, handovers, withdrawals, restarts and
+  damaged files. After each step, earlier writes are repeated, and everyone's lists, queues, histories, downloads,
+  live events and number of mails are compared with a plain model. Each file has to be on the disk
+  once.
 - Generated restarts under different organizers' addresses check who may disable and enable whom.
 - The relay refuses everyone or one reviewer, with any code and for up to three days, and every notice
   has to arrive.

@@ -35,6 +35,7 @@ pub fn Entry.is_true_of(self, was: Project?, now: Project) -> Bool {
     and @act is not :registered
     and (@act is :flags_changed) == (now.flags != earlier.flags)
     and (@act is :uploaded) == (now.protocol != earlier.protocol)
+    and (@act is :uploaded) == (@sha256 != earlier.protocol?.file.sha256)
     and (@act is :withdrawn) == (now.is_withdrawn != earlier.is_withdrawn)
     and @explains_teacher(earlier, now)
     and Board.all.all(board => @explains_decision(board, earlier, now))

@@ -165,20 +165,34 @@ pub fn Project.set_flags(edit self, flags: Set<Hazard>) {
   @flags = flags
 }
 
-// Sending the current file again isn't a revision, so it changes nothing.
+// Whether this is `was` with another stored copy of the same file, which nobody is shown as a
+// change.
+pub fn Project.has_only_new_copy(self, was: Project) -> Bool {
+  earlier = was.protocol else return false
+  file = @protocol?.file else return false
+  file != earlier.file
+    and file.sha256 == earlier.file.sha256
+    and self == Project { ..was, protocol: Protocol { ..earlier, file } }
+}
+
+// Sending the current file again isn't a revision, so it changes only which copy is kept.
 pub fn Project.upload(edit self, file: File, now: Moment) {
   // It's the copy that was sent that's kept, since an older one may have been damaged.
   claim @protocol is some(current) and current.file == file
   claim identical(self, Project { ..old self, protocol: @protocol, decisions: @decisions })
   claim if (old @protocol)?.file.sha256 == some(file.sha256) {
-    identical(self, old self)
+    identical(@decisions, old @decisions) and @protocol?.uploaded_at == (old @protocol)?.uploaded_at
   } else {
     every board: Board {
       not @has_approval(board) and @decision_in_force(board) is none
     }
   }
 
-  if @is_current(file.sha256) { return }
+  if edit @protocol is some(current) and current.file.sha256 == file.sha256 {
+    current.file = file
+    return
+  }
+
   @protocol = Protocol { file, uploaded_at: now }
   for board in Board.all {
     if edit @decisions.get(board) is some(decision) { decision.is_revoked = true }

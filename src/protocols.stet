@@ -32,9 +32,7 @@ fn upload(caller: SignedIn<Text>, edit out: http.Stream, id: Str, request: Reque
       claim before Project.upload(_, kept, _) { kept == file }
 
       var project = state.own_project(caller, tx, id)
-
-      // An earlier file's kept copy is used again, so that it counts once toward the quota.
-      project.upload(state.file_for(caller, id, file.sha256) else file, tx.now)
+      project.upload(file, tx.now)
       state.save_project(tx, id, project, :uploaded)
       http.json_of(200, views.of_project(id, project))
     },

@@ -133,8 +133,12 @@ pub State is saved_state.Stored {
 
     files_stay = projects.all_changes(before.projects, (id, was, now) => {
       file = was?.protocol?.file else return true
-      now?.protocol?.file == file or earlier_files.has((id, file.sha256))
-    }) and earlier_files.all_old_rows(before.earlier_files, _ => false)
+      now?.is_current(file.sha256) == true or earlier_files.has((id, file.sha256))
+    })
+      and earlier_files.all_changes(
+        before.earlier_files,
+        (key, _, now) => now is not none or projects.get(key.0)?.is_current(key.1) == true,
+      )
 
     kept_files_stay = tx.keeps_rule("a project keeps every file that it has had", files_stay)
     proved require kept_files_stay
@@ -178,7 +182,9 @@ pub State is saved_state.Stored {
 
     wakes = projects.all_changes(before.projects, (_, was, now) => Board.all.all(board => {
       is_queued = was?.standing(board) == :pending or now?.standing(board) == :pending
-      not is_queued or after.queue_version(board) > before.queue_version(board)
+      not is_queued
+        or is_recopied(was, now)
+        or after.queue_version(board) > before.queue_version(board)
     }))
 
     kept_wakes = tx.keeps_rule("a change to a board's queue wakes its reviewers", wakes)
@@ -239,7 +245,8 @@ pub State is saved_state.Stored {
     // Keep this one last, since most tests in state.tests break it, and look for an earlier one.
     is_recorded = projects.all_changes(
       before.projects,
-      (id, _, _) => entries.count_under(id) > before.history.count_under(id),
+      (id, was, now) => is_recopied(was, now)
+        or entries.count_under(id) > before.history.count_under(id),
     )
     kept_is_recorded = tx.keeps_rule("each change to a project is in its history", is_recorded)
     proved require kept_is_recorded
@@ -255,6 +262,11 @@ fn is_by_teacher(user_id: Str, was: Project?, now: Project?) -> Bool {
     and later.protocol == earlier.protocol
     and later.is_withdrawn == earlier.is_withdrawn
   is_same_plan or earlier.teacher_id == user_id
+}
+
+// Whether all that happened is that the current file was sent again.
+fn is_recopied(was: Project?, now: Project?) -> Bool {
+  was is some(earlier) and now is some(later) and later.has_only_new_copy(earlier)
 }
 
 fn has_same_review(was: Project, now: Project) -> Bool {
@@ -301,15 +313,19 @@ pub fn State.save_project(edit self, tx: Tx, id: Str, project: Project, act: Act
   if was != project { @replace_project(id, was, project) }
 
   // A decision that repeats the last in the same instant changes nothing, but is still an entry.
-  if was != project or act is :decided(_) { @add_entry(tx, id, project, act) }
+  is_changed = was != project and not project.has_only_new_copy(was)
+  if is_changed or act is :decided(_) { @add_entry(tx, id, project, act) }
 }
 
 fn State.replace_project(edit self, id: Str, was: Project, now: Project) {
   @projects.put(id, now)
   file = was.protocol?.file else return
-  if not now.is_current(file.sha256) and not @earlier_files.has((id, file.sha256)) {
-    @earlier_files.insert((id, file.sha256), file)
-  }
+  current = now.protocol?.file else panic("a protocol is never taken away")
+  if current == file { return }
+
+  // The new copy takes the place of any older one, so that the file counts once toward a quota.
+  @earlier_files.remove((id, current.sha256))
+  if current.sha256 != file.sha256 { @earlier_files.put((id, file.sha256), file) }
 }
 
 fn State.next_number(self, id: Str) -> Int { @history.count_under(id) + 1 }
@@ -356,13 +372,16 @@ fn has_same_queue(board: Board, before: Projects, after: Projects) -> Bool {
   claim if result and after.has_same_origin(before) {
     every id: Text {
       (was, now) = (before.row(id), after.row(id))
-      was == now or (was?.waits_for(board) != true and now?.waits_for(board) != true)
+      was == now
+        or is_recopied(was, now)
+        or (was?.waits_for(board) != true and now?.waits_for(board) != true)
     }
   }
 
   after.all_changes(
     before,
-    (_, was, now) => was?.standing(board) != :pending and now?.standing(board) != :pending,
+    (_, was, now) => is_recopied(was, now)
+      or (was?.standing(board) != :pending and now?.standing(board) != :pending),
   )
 }
 
