@@ -1,4 +1,5 @@
 // A teacher sends a file again after its stored copy was damaged, as by an incomplete restore.
+import tasks
 import server/scenarios { checkpoint, count_files_containing, send_sigterm, start, wait }
 import ./helpers {
   Damage, address_of, damage, decide, join, new_project, pdf, reviewer, upload, url_of, with_server,
@@ -52,5 +53,23 @@ test "going back to an earlier file whose copy was lost is a revision, and both 
     }
 
     for text in ["A", "B"] { expect ann.get(url_of(path, text)).body == pdf(text) }
+  })
+}
+
+test "a file downloads whole while it's being sent again" {
+  set_time_limit(120s)
+  is_current = each(true, false)
+  with_server(() => {
+    (ann, rae) = (join("ann"), reviewer("rae", "animal_care"))
+    path = new_project(ann, ["animals"])
+    _ = upload(ann, path, "A")
+    if not is_current { _ = upload(ann, path, "B") }
+    wait(5s)
+    replies = simulate(only: [:slow], () => tasks.map_index(3, i => {
+      if i == 0 { rae.get(url_of(path, "A")) } else { upload(ann, path, "A") }
+    }))
+
+    expect replies[0].body == pdf("A")
+    expect replies.all(reply => reply.status() == 200)
   })
 }
