@@ -1,6 +1,6 @@
 // Uploading and downloading a project's protocol.
 import error
-import server/attachments
+import server/attachments { File }
 import server/http { Request, SignedIn }
 import server/rules
 import server/verbs { Verbs }
@@ -44,15 +44,24 @@ fn upload(caller: SignedIn<Text>, edit out: http.Stream, id: Str, request: Reque
 fn download(caller: SignedIn<Text>, edit out: http.Stream, id: Str, sha256: Str, request: Request) {
   claim before attachments.send(_, _, file) { file.sha256 == sha256 }
 
-  file = error.found(database.read(request, state => state.file_for(caller, id, sha256)))
-  if file.sha256 != sha256 { panic("a file is kept under its own hash") }
+  var file = find_file(caller, id, sha256, request)
+  loop {
+    if file.sha256 != sha256 { panic("a file is kept under its own hash") }
+    folder = database.upload_folder()
+    attachments.send(request, folder, file, "application/pdf", "protocol.pdf", edit out) catch e {
+      if out.status() != 0 { fail e }
 
-  attachments.send(
-    request,
-    database.upload_folder(),
-    file,
-    "application/pdf",
-    "protocol.pdf",
-    edit out,
-  )
+      // An upload of the same file may have replaced this copy before it was opened.
+      newer = find_file(caller, id, sha256, request)
+      if newer == file { fail e }
+      file = newer
+      continue
+    }
+
+    return
+  }
+}
+
+fn find_file(caller: SignedIn<Text>, id: Str, sha256: Str, request: Request) -> File {
+  error.found(database.read(request, state => state.file_for(caller, id, sha256)))
 }
