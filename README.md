@@ -169,6 +169,9 @@ refused by a limit, such as the one on a person's changes in a day.
   tested. So are the mail's address, wording, sending and order, and that a teacher's waiting notice
   goes to the new teacher after a handover.
 
+That a file downloads once its upload is accepted, and that a notice is tried for three days, are
+only tested.
+
 The proofs trust the server library's sign-in, store, indexes, job queue and file hashes, and that
 it keeps a file while a row holds it. They say nothing of a damaged disk, of a request that panics,
 or of what a request's timing gives away.

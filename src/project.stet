@@ -168,6 +168,15 @@ pub fn Project.set_flags(edit self, flags: Set<Hazard>) {
 // Whether this is `was` with another stored copy of the same file, which nobody is shown as a
 // change.
 pub fn Project.has_only_new_copy(self, was: Project) -> Bool {
+  claim if result {
+    @teacher_id == was.teacher_id
+      and @flags == was.flags
+      and @decisions == was.decisions
+      and @is_withdrawn == was.is_withdrawn
+      and @protocol?.file.sha256 == was.protocol?.file.sha256
+      and @protocol?.uploaded_at == was.protocol?.uploaded_at
+  }
+
   earlier = was.protocol else return false
   file = @protocol?.file else return false
   file != earlier.file

@@ -53,7 +53,9 @@ fn record_decision(
     }
 
     var project = state.project_for(caller, id)
-    is_own = project.teacher_id == tx.user_id or state.is_old_teacher(tx.user_id, id)
+
+    // `decide` refuses the present teacher too, but only after her seat has been checked.
+    is_own = project.teacher_id == caller.id or state.is_old_teacher(tx.user_id, id)
     if is_own { fail error_for(:own_project) }
     state.check_seat(board, tx.user_id)
     decision = Decision {

@@ -253,6 +253,13 @@ test "an entry has the kind of its change, and there's none without a change" {
   }
 }
 
+test "the same file can't be given a later place in a queue, with an entry or without" {
+  var later = project_of("ann")
+  for text in ["other", "plan"] { later.upload(fake_file(text), Moment.epoch() + 1s) }
+  expect not may_record("ann", later, [])
+  expect not may_record("ann", later, [(2, entry_for(later, :uploaded))])
+}
+
 test "an entry can't misstate who, when, how the project stood or what was decided" {
   now = approved(:animal_care, "rae")
   ruling = Ruling { board: :animal_care, verdict: :approve, comment: "" }

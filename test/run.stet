@@ -85,6 +85,7 @@ fn main() {
   if upload(olga, id, pdf(largest_protocol + 1)) != 413 { panic("a larger one wasn't refused") }
 
   check_changes_are_used_up(olga, id)
+  if upload(olga, id, largest) != 200 { panic("sending the same file again counted as a change") }
 
   sha256 =
     olga.get_json<Project>("/projects/{id}").protocol?.sha256 else panic("it has no protocol")
