@@ -2,8 +2,8 @@
 
 ## Open questions
 1. **Should an old teacher who may no longer see a project get 403 `own_project` for a decision on
-   it?** Any decision of hers is meant to. But by rule 6 the project is hidden from her, so today she
-   gets 404, as if it didn't exist.
+   it?** Any decision of hers is meant to. But by rule 6 the project is hidden from her, so today
+   she gets 404, as if it didn't exist.
 
 ## Rules that must always hold
 1. A project is cleared only when every board that its current flags require has approved its
@@ -30,8 +30,8 @@
 ## Other rules
 - A project with no protocol isn't cleared, even if it has no flags.
 - A project that has a protocol and no flags is cleared, even if a board had sent it back.
-- Uploading the very same file again isn't a revision. It revokes nothing, mails nobody and keeps the
-  project's place in queues.
+- Uploading the very same file again isn't a revision. It revokes nothing, mails nobody and keeps
+  the project's place in queues.
 - Each accepted upload replaces the project's stored copy of that file, which mends one that's
   damaged and gets 503. A repeat under an idempotency key isn't a new upload, and mends nothing.
 - Going back to an earlier file is a revision, and needs new approvals. The project still keeps just
@@ -46,9 +46,9 @@
   1. The file that it had then is kept too.
 - A file counts as a PDF if it begins as one does. Anything else gets 415.
 - One reviewer decides for the whole board.
-- A project's teacher, or anyone who has been, gets 403 `own_project` for any decision on it, whether
-  or not they sit on that board. If they may no longer see it, they get 404 like anyone else. On the
-  board, they still have it in their queue, and are mailed about it.
+- A project's teacher, or anyone who has been, gets 403 `own_project` for any decision on it,
+  whether or not they sit on that board. If they may no longer see it, they get 404 like anyone
+  else. On the board, they still have it in their queue, and are mailed about it.
 - Any of a board's reviewers can replace its approval with a send-back. A send-back stands until
   its author replaces it or the file is revised, and the board's other reviewers get 409.
 - A project that one board has sent back stays in the other boards' queues.

@@ -24,8 +24,8 @@ It listens on `HOST`:`PORT` (127.0.0.1:8080), and keeps its data in the folder `
 `SMTP=log` prints mail in the log. To send it, set `SMTP` to a relay's host:port, and if it needs a
 login, `SMTP_LOGIN` to user:password@host. When it's deployed, set `HOSTS` to the server's names.
 
-A notice that can't be sent, or that the relay refuses for any reason, is tried again for three days,
-and then given up. It arrives within an hour of the relay accepting mail again.
+A notice that can't be sent, or that the relay refuses for any reason, is tried again for three
+days, and then given up. It arrives within an hour of the relay accepting mail again.
 
 To replace the organizer, restart with her successor's `ORGANIZER_EMAIL` and `ORGANIZER_PASSWORD`.
 A successor needs an address with no account, since a teacher's or a reviewer's makes nobody an
@@ -126,9 +126,10 @@ refused by a limit, such as the one on a person's changes in a day.
   names both teachers. That change leaves its flags, file, decisions and status as they were.
 - No project is removed, and a withdrawn one never changes or gains an entry.
 - A change that alters a project adds exactly one entry, under the next number, unless it only
-  replaces the stored copy of the current file, which adds none. The entry has the true time, `by_id`, kind, flags, hash and status, and for a decision, the board, verdict and
-  comment that were saved. The address in `by` is only tested. So is the entry for a decision that
-  repeats the last in the same instant, since that alters nothing.
+  replaces the stored copy of the current file, which adds none. The entry has the true time,
+  `by_id`, kind, flags, hash and status, and for a decision, the board, verdict and comment that
+  were saved. The address in `by` is only tested. So is the entry for a decision that repeats the
+  last in the same instant, since that alters nothing.
 - No entry is ever altered or removed. A project keeps each file that it has had, under its hash,
   and gains no earlier file that it didn't have.
 - A decision is given only by someone who, at that time, sits on the board, isn't the teacher, and
@@ -137,7 +138,8 @@ refused by a limit, such as the one on a person's changes in a day.
 - Until its file is replaced, a send-back is lifted only by its author. It holds the project back
   only while its board is required, which the teacher's flags decide.
 - When a project joins a board's queue, leaves it or changes while it's there, other than in its
-  file's stored copy, the queue is marked as changed. Sending the live event to its reviewers is only tested.
+  file's stored copy, the queue is marked as changed. Sending the live event to its reviewers is
+  only tested.
 
 **What people are shown**
 - Looking a project up succeeds exactly for its teacher, the organizer and the reviewers of the
@@ -185,12 +187,12 @@ PDF-only uploads, downloads, live events, mail, accounts, races between reviewer
 handovers, and crashes.
 
 - Generated histories have three projects, changing seats, handovers, withdrawals, restarts and
-  damaged files. After each step, earlier writes are repeated, and everyone's lists, queues, histories, downloads,
-  live events and number of mails are compared with a plain model. Each file has to be on the disk
-  once.
+  damaged files. After each step, earlier writes are repeated, and everyone's lists, queues,
+  histories, downloads, live events and number of mails are compared with a plain model. Each file
+  has to be on the disk once.
 - Generated restarts under different organizers' addresses check who may disable and enable whom.
-- The relay refuses everyone or one reviewer, with any code and for up to three days, and every notice
-  has to arrive.
+- The relay refuses everyone or one reviewer, with any code and for up to three days, and every
+  notice has to arrive.
 - After any two changes to a project, with mail held up, each person's last mail has to be true.
 - Outsiders try every route but logging in, with and without a project that's hidden from them, and
   have to be sent the same. That covers a list's pages and cursors, which the proofs don't.
