@@ -103,16 +103,21 @@ pub fn upload(teacher: TestClient, path: Str, text: Str) -> Reply {
 
 pub type Damage = cut_short | missing | altered
 
-// Damages each whole copy on the disk of the PDF that holds this text.
+// Returns the path of each whole stored copy of the PDF that holds this text.
+pub fn stored_copies(text: Str) -> List<Text> {
+  main_host().edit_disk(disk => disk.files.filter_map((path, contents) => {
+    if path.starts_with("data/blobs/") and contents.starts_with(pdf(text)) { some(Text(path)) } else { none }
+  }))
+}
+
 pub fn damage(text: Str, how: Damage) {
-  for path in main_host().edit_disk(disk => disk.files.keys()) {
-    var stored = read_file_bytes(path) else continue
-    at = stored.find_bytes(pdf(text)) else continue
+  for path in stored_copies(text) {
+    var stored = read_file_bytes(path) else panic("it was just found")
     match how {
       :cut_short => write_file(path, stored[..12])
       :missing => remove_file(path)
       :altered => {
-        stored[at] += 1
+        stored[0] += 1
         write_file(path, stored)
       }
     }

@@ -1,12 +1,10 @@
 // Generated histories of a whole fair, through the real routes. After each step, what everyone is
 // shown, mailed and told live is compared with src/model.tests.
 import json { Json }
-import server/scenarios {
-  OpenStream, Reply, TestClient, checkpoint, count_files_containing, kill, start, wait,
-}
+import server/scenarios { OpenStream, Reply, TestClient, checkpoint, kill, start, wait }
 import ./helpers {
   Damage, address_of, damage, decide, hand_over, hash_of, id_of, join, organizer, pdf, register,
-  set_flags, upload, with_server,
+  set_flags, stored_copies, upload, with_server,
 }
 import ./model { Edit, Entry, Fair, Flag, Line, Panel, Person, Plan, Vote }
 
@@ -319,7 +317,7 @@ fn Run.check_files(self, id: Str) {
 // Each project's file is on the disk once, so it counts once toward a quota.
 fn Run.check_copies(self) {
   for plan in Plan.all {
-    expect count_files_containing(pdf(plan.name)) == @fair.entries.count(
+    expect stored_copies(plan.name).size == @fair.entries.count(
       entry => entry.plans.has(plan) and not @fair.damaged.has((entry.id, plan))
     )
   }
