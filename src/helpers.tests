@@ -106,7 +106,11 @@ pub type Damage = cut_short | missing | altered
 // Returns the path of each whole stored copy of the PDF that holds this text.
 pub fn stored_copies(text: Str) -> List<Text> {
   main_host().edit_disk(disk => disk.files.filter_map((path, contents) => {
-    if path.starts_with("data/blobs/") and contents.starts_with(pdf(text)) { some(Text(path)) } else { none }
+    if path.starts_with("data/blobs/") and contents.starts_with(pdf(text)) {
+      some(Text(path))
+    } else {
+      none
+    }
   }))
 }
 
