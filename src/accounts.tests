@@ -1,5 +1,7 @@
 import server/scenarios { anonymous, checkpoint, start_command, wait }
-import ./helpers { id_of, join, mailed_code, send_invitation, try_log_in, use_code, with_server }
+import ./helpers {
+  count_mails, id_of, join, mailed_code, send_invitation, try_log_in, use_code, with_server,
+}
 import ./main
 
 with scenarios
@@ -57,7 +59,7 @@ test "an invitation is either mailed or refused" {
     (olga, since) = (helpers.organizer(), checkpoint())
     expect send_invitation(olga, name).status() == if is_mailed { 201 } else { 400 }
     wait(20s)
-    expect since.outgoing_calls("MAIL").size == if is_mailed { 1 } else { 0 }
+    expect count_mails(since) == if is_mailed { 1 } else { 0 }
     expect olga.get("/people").int_at("items.size") == if is_mailed { 2 } else { 1 }
   })
 }

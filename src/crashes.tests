@@ -1,7 +1,7 @@
 // A revision and a handover through the real routes, with crashes and a failing disk.
 import server/scenarios { checkpoint, wait }
 import ./helpers {
-  decide, hand_over, hash_of, id_of, join, new_project, organizer, pdf, reviewer, upload,
+  decide, hand_over, hash_of, id_of, join, mails_to, new_project, organizer, pdf, reviewer, upload,
   with_server,
 }
 
@@ -32,9 +32,7 @@ test "whatever fails, a revision is saved whole, with its revocation, entry and 
       == if is_revised { 1 } else { 0 }
 
     wait(30m, jumps: 10)
-    for name in ["ann", "rae"] {
-      expect since.outgoing_calls("MAIL {name}@example.com").is_empty() == not is_revised
-    }
+    for name in ["ann", "rae"] { expect mails_to(name, since).is_empty() == not is_revised }
   })
 }
 
@@ -60,6 +58,6 @@ test "whatever fails, a handover moves every project, each with its entry and ma
     }
 
     wait(30m, jumps: 10)
-    expect since.outgoing_calls("MAIL bo@example.com").is_empty() == not is_moved
+    expect mails_to("bo", since).is_empty() == not is_moved
   })
 }

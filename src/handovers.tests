@@ -2,8 +2,8 @@ import json
 import tasks
 import server/scenarios { Reply, TestClient, anonymous, checkpoint, kill, move_clock, start, wait }
 import ./helpers {
-  decide, hash_of, id_of, join, new_project, organizer, pdf, register, reviewer, send_invitation,
-  set_flags, upload, url_of, with_server,
+  decide, hash_of, id_of, join, mails_to, new_project, organizer, pdf, register, reviewer,
+  send_invitation, set_flags, upload, url_of, with_server,
 }
 
 with scenarios
@@ -126,7 +126,7 @@ test "none of a project's old teachers decides on it, whichever file is current"
     since = checkpoint()
     _ = upload(ann, fish, "B")
     wait(5s)
-    expect since.outgoing_calls("MAIL rae@example.com").size == 1
+    expect mails_to("rae", since).size == 1
     expect rae.get(url_of(fish, "B")).body == pdf("B")
 
     kill()

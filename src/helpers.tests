@@ -3,7 +3,7 @@ import codec
 import json
 import sha256
 import server/scenarios {
-  Reply, TestClient, anonymous, as_user, becomes_true, checkpoint, last_as_reply,
+  Checkpoint, Reply, TestClient, anonymous, as_user, becomes_true, checkpoint, last_as_reply,
   mail_relay_address, main_host, read_file_bytes, remove_file, start, write_file,
 }
 import ./main
@@ -33,13 +33,24 @@ pub fn try_log_in(name: Str) -> Reply {
 pub fn log_in(name: Str) -> TestClient { as_user(name).with_login(try_log_in(name)) }
 pub fn organizer() -> TestClient { log_in("olga") }
 
+// Returns the mails that this person has been sent since the checkpoint, oldest first.
+pub fn mails_to(name: Str, since: Checkpoint) -> List<Reply> {
+  since.outgoing_calls("MAIL {address_of(name)}").map(call => last_as_reply([call]))
+}
+
+pub fn last_mail_to(name: Str, since: Checkpoint) -> Reply {
+  mails_to(name, since).last() else panic("there's no such mail")
+}
+
+// Counts everyone's mails.
+pub fn count_mails(since: Checkpoint) -> Int { since.outgoing_calls("MAIL").size }
+
 // Takes the step, and returns the code that it has mailed to this person.
 pub fn mailed_code(name: Str, step: fn()) -> Text {
   since = checkpoint()
   step()
-  expect becomes_true(20s, () => not since.outgoing_calls("MAIL {address_of(name)}").is_empty())
-  body = last_as_reply(since.outgoing_calls("MAIL {address_of(name)}")).body
-  body.words().last() else panic("the mail is empty")
+  expect becomes_true(20s, () => not mails_to(name, since).is_empty())
+  last_mail_to(name, since).body.words().last() else panic("the mail is empty")
 }
 
 pub fn use_code(name: Str, code: Str) -> Reply {

@@ -3,8 +3,8 @@
 import json { Json }
 import server/scenarios { OpenStream, Reply, TestClient, checkpoint, kill, start, wait }
 import ./helpers {
-  Damage, address_of, damage, decide, hand_over, hash_of, id_of, join, organizer, pdf, register,
-  set_flags, stored_copies, upload, with_server,
+  Damage, address_of, damage, decide, hand_over, hash_of, id_of, join, mails_to, organizer, pdf,
+  register, set_flags, stored_copies, upload, with_server,
 }
 import ./model { Edit, Entry, Fair, Flag, Line, Panel, Person, Plan, Vote }
 
@@ -345,8 +345,7 @@ fn Run.step(edit self, slot: Slot, action: Action) {
 
   mailed = @fair.entries.flat_map(entry => @fair.mailed_since(earlier, entry.id))
   for person in Person.all {
-    expect since.outgoing_calls("MAIL {address_of(person.name)}").size
-      == mailed.count(recipient => recipient == person)
+    expect mails_to(person.name, since).size == mailed.count(recipient => recipient == person)
   }
 
   for (panel, _), stream in @streams {

@@ -1,10 +1,8 @@
 import json
-import server/scenarios {
-  Checkpoint, Reply, checkpoint, last_as_reply, power_loss, set_peer, start, wait,
-}
+import server/scenarios { Checkpoint, checkpoint, power_loss, set_peer, start, wait }
 import ./helpers {
-  address_of, decide, hand_over, id_of, join, new_project, organizer, register_as, reviewer,
-  set_disabled, set_flags, upload, with_server,
+  address_of, count_mails, decide, hand_over, id_of, join, last_mail_to, mails_to, new_project,
+  organizer, register_as, reviewer, set_disabled, set_flags, upload, with_server,
 }
 
 with scenarios
@@ -16,8 +14,8 @@ fn mails_after(step: fn()) -> List<Text> {
   wait(5s)
   var mails = List<Text>()
   for name in ["ann", "bo", "hal", "olga", "rae", "rob"] {
-    for call in since.outgoing_calls("MAIL {address_of(name)}") {
-      mails.push("{name} {last_as_reply([call]).header("subject").trim_suffix(" Mazes by ann")}")
+    for mail in mails_to(name, since) {
+      mails.push("{name} {mail.header("subject").trim_suffix(" Mazes by ann")}")
     }
   }
 
@@ -81,7 +79,7 @@ test "the teacher's mail says what happened, and quotes the reviewer" {
     since = checkpoint()
     _ = decide(rae, path, "animal_care", "send_back", "one", "No water?\nNo food?")
     wait(5s)
-    sent = last_as_reply(since.outgoing_calls("MAIL ann@example.com"))
+    sent = last_mail_to("ann", since)
     expect sent.contains("A board gave its decision.")
     expect sent.body.lines()
       .join("|")
@@ -128,8 +126,8 @@ test "no title or comment stops a notice, or adds a recipient to it" {
     _ = upload(ann, path, "one")
     _ = decide(rae, path, "animal_care", "send_back", "one", odd.repeat(20))
     wait(5s)
-    expect since.outgoing_calls("MAIL ann@example.com").size == 3
-    expect since.outgoing_calls("MAIL").size == 6
+    expect mails_to("ann", since).size == 3
+    expect count_mails(since) == 6
   })
 }
 
@@ -147,10 +145,6 @@ test "a notice is tried for three days, and then given up" {
   })
 }
 
-fn last_subject(since: Checkpoint, name: Str) -> Text {
-  last_as_reply(since.outgoing_calls("MAIL {address_of(name)}")).header("subject")
-}
-
 test "a slow 'cleared' doesn't arrive after the news of a revision" {
   with_server(() => {
     (ann, rae) = (join("ann"), reviewer("rae", "animal_care"))
@@ -165,7 +159,7 @@ test "a slow 'cleared' doesn't arrive after the news of a revision" {
     })
 
     wait(2m)
-    expect last_subject(since, "ann") == "[in review] Mazes by ann"
+    expect last_mail_to("ann", since).header("subject") == "[in review] Mazes by ann"
   })
 }
 
@@ -205,9 +199,11 @@ test "whichever mail is held up, each person's last one says where the project s
       (shown.text_at("status"), shown.text_at("reviews.{last}.standing"))
     }
 
-    expect last_subject(since, "ann") == "[{status.replace("_", " ")}] Mazes by ann"
+    expect last_mail_to("ann", since).header("subject")
+      == "[{status.replace("_", " ")}] Mazes by ann"
     words = standing.replace("_", " ").replace("pending", "approval needed")
-    expect last_subject(since, "rae") == "[animal-care board: {words}] Mazes by ann"
+    expect last_mail_to("rae", since).header("subject")
+      == "[animal-care board: {words}] Mazes by ann"
   })
 }
 
@@ -222,13 +218,13 @@ test "a title can't tell a reviewer that their board isn't needed" {
       .put("hazards", ["animals"])
     _ = upload(ann, "/projects/{ann.post("/projects", body.finish()).text_at("id")}", "one")
     wait(5s)
-    expect not last_as_reply(since.outgoing_calls("MAIL rae@example.com")).body.lines().has(forged)
+    expect not last_mail_to("rae", since).body.lines().has(forged)
   })
 }
 
 // Returns the lines of the last mail to this person, cut wherever a mail program might cut them.
-fn last_lines(since: Checkpoint, name: Str) -> List<Text> {
-  var body = last_as_reply(since.outgoing_calls("MAIL {address_of(name)}")).body
+fn last_lines(name: Str, since: Checkpoint) -> List<Text> {
+  var body = last_mail_to(name, since).body
   for line_break in ["\r\n", "\r", "\u{b}", "\u{c}", "\u{85}", "\u{2028}", "\u{2029}"] {
     body = body.replace(line_break, "\n")
   }
@@ -271,7 +267,7 @@ test "a title or a comment is never shown as the fair's own words" (pieces: List
           """,
       ),
     ] {
-      lines = last_lines(since, name)
+      lines = last_lines(name, since)
       expect lines[0].ends_with("x") and not lines[0].starts_with(Piece.word.text)
       expect lines[3..].filter(line => not line.starts_with("  > ")).join("\n") == own_words
       expect not lines.join("").chars.any(c => c.is_unsafe_to_print())
@@ -299,8 +295,8 @@ test "the organizer's mail names just the boards that were dropped by that chang
     since = checkpoint()
     _ = ann.delete(path)
     wait(5s)
-    expect since.outgoing_calls("MAIL olga@example.com").size == 1
-    lines = last_lines(since, "olga")
+    expect mails_to("olga", since).size == 1
+    lines = last_lines("olga", since)
     expect lines[..2].join("|") == "Title: Mice|Project {id}"
     expect lines[2].ends_with(": The project was withdrawn.")
     expect lines[3..].join("\n") == """
@@ -399,7 +395,7 @@ test "a handover tells the new teacher of a send-back that reached no teacher" {
     expect mails_after(() => { expect hand_over(olga, ann_id, ann_id).status() == 400 }).is_empty()
     since = checkpoint()
     expect mails_after(() => { _ = hand_over(olga, ann_id, bo_id) }) == ["bo [sent back] Mice"]
-    lines = last_lines(since, "bo")
+    lines = last_lines("bo", since)
     expect lines[2].ends_with(": The project was handed to you.")
     expect lines[3..].join("\n") == """
       Where it stands now: sent back
@@ -433,7 +429,8 @@ test "a slow 'approved' doesn't arrive after the news of a new teacher's revisio
     })
 
     wait(2m)
-    expect last_subject(since, "rae") == "[animal-care board: approval needed] Mazes by ann"
-    expect last_subject(since, "bo") == "[in review] Mazes by ann"
+    expect last_mail_to("rae", since).header("subject")
+      == "[animal-care board: approval needed] Mazes by ann"
+    expect last_mail_to("bo", since).header("subject") == "[in review] Mazes by ann"
   })
 }

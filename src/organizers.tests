@@ -1,8 +1,8 @@
 // A fair that has been started with several organizers' addresses over time.
 import server/scenarios { TestClient, checkpoint, start, wait }
 import ./helpers {
-  decide, id_of, join, log_in, organizer, register_as, restart_with, reviewer, set_disabled,
-  set_flags, try_log_in, upload, url_of, with_server,
+  decide, id_of, join, log_in, mails_to, organizer, register_as, restart_with, reviewer,
+  set_disabled, set_flags, try_log_in, upload, url_of, with_server,
 }
 
 with scenarios
@@ -26,9 +26,9 @@ test "a successor shuts the former organizer out, until she enables her again" {
     _ = decide(rae, mice, "animal_care", "send_back", "A")
     _ = set_flags(ann, mice, [])
     wait(5s)
-    [dropped] = since.outgoing_calls("MAIL pia@example.com") else panic("Pia is due one mail")
+    [dropped] = mails_to("pia", since) else panic("Pia is due one mail")
     expect dropped.header("subject") == "[cleared, after an objection was dropped] Mice"
-    expect since.outgoing_calls("MAIL olga@example.com").is_empty()
+    expect mails_to("olga", since).is_empty()
 
     restart_with("olga")
     expect try_log_in("olga").status() == 403

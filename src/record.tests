@@ -1,9 +1,9 @@
 // The cases of the ticket "Keep each project's record". They run in order on one server.
 import json { Json }
-import server/scenarios { Checkpoint, TestClient, checkpoint, kill, last_as_reply, start, wait }
+import server/scenarios { Checkpoint, TestClient, checkpoint, kill, start, wait }
 import ./helpers {
-  decide, hash_of, id_of, join, organizer, pdf, register_as, reviewer, set_flags, upload, url_of,
-  with_server,
+  count_mails, decide, hash_of, id_of, join, last_mail_to, mails_to, organizer, pdf, register_as,
+  reviewer, set_flags, upload, url_of, with_server,
 }
 
 with scenarios
@@ -34,11 +34,11 @@ fn titles(person: TestClient, query: Str) -> List<Text> {
 
 fn Cast.olgas_mails(self) -> Int {
   wait(5s)
-  @since.outgoing_calls("MAIL olga@example.com").size
+  mails_to("olga", @since).size
 }
 
 fn Cast.olga_was_told(self, words: [Str]) -> Bool {
-  body = last_as_reply(@since.outgoing_calls("MAIL olga@example.com")).body
+  body = last_mail_to("olga", @since).body
   words.all(word => body.contains(word))
 }
 
@@ -132,7 +132,7 @@ fn Cast.withdraw_after_objections(self, mould: Str) {
   quiet = checkpoint()
   _ = set_flags(@ann, mould, ["animals", "chemicals", "microbes"])
   wait(5s)
-  expect quiet.outgoing_calls("MAIL").is_empty()
+  expect count_mails(quiet) == 0
   expect history(@ann, mould).items[2].kind == "flags_changed"
 
   _ = decide(@rae, mould, "animal_care", "send_back", "A")

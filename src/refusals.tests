@@ -1,8 +1,10 @@
 // A relay that refuses notices.
 import server/scenarios {
-  Behavior, Checkpoint, checkpoint, last_as_reply, set_peer, set_peer_behavior, start, wait,
+  Behavior, Checkpoint, checkpoint, set_peer, set_peer_behavior, start, wait,
 }
-import ./helpers { address_of, join, new_project, reviewer, upload, with_server }
+import ./helpers {
+  address_of, join, last_mail_to, mails_to, new_project, reviewer, upload, with_server,
+}
 
 with scenarios
 
@@ -12,7 +14,7 @@ fn refuse_only(name: Str, code: Int) {
 
 // How many mails Ann, Rae and Rob have each had.
 fn counts(since: Checkpoint) -> List<Int> {
-  ["ann", "rae", "rob"].map(name => since.outgoing_calls("MAIL {address_of(name)}").size)
+  ["ann", "rae", "rob"].map(name => mails_to(name, since).size)
 }
 
 test "notices that a wrongly set up relay refused arrive once it's put right" {
@@ -28,14 +30,11 @@ test "notices that a wrongly set up relay refused arrive once it's put right" {
     set_peer("smtp", :ok)
     wait(1h)
     expect counts(since) == [2, 2, 2]
-    expect ["ann", "rae", "rob"].map(
-      name => last_as_reply(since.outgoing_calls("MAIL {address_of(name)}")).header("subject")
-    )
-      == [
-        "[in review] Mazes by ann",
-        "[animal-care board: approval needed] Mazes by ann",
-        "[animal-care board: approval needed] Mazes by ann",
-      ]
+    expect ["ann", "rae", "rob"].map(name => last_mail_to(name, since).header("subject")) == [
+      "[in review] Mazes by ann",
+      "[animal-care board: approval needed] Mazes by ann",
+      "[animal-care board: approval needed] Mazes by ann",
+    ]
 
     since = checkpoint()
     refuse_only("rae", 550)

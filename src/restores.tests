@@ -2,7 +2,8 @@
 import tasks
 import server/scenarios { checkpoint, count_files_containing, send_sigterm, start, wait }
 import ./helpers {
-  Damage, address_of, damage, decide, join, new_project, pdf, reviewer, upload, url_of, with_server,
+  Damage, count_mails, damage, decide, join, mails_to, new_project, pdf, reviewer, upload, url_of,
+  with_server,
 }
 
 with scenarios
@@ -32,7 +33,7 @@ test "sending the current file again mends its stored copy, and isn't a revision
     expect ann.get(path).body == approved.body and approved.text_at("status") == "cleared"
     expect ann.get("{path}/history").int_at("items.size") == 3
     wait(5m)
-    expect since.outgoing_calls("MAIL").is_empty()
+    expect count_mails(since) == 0
     expect count_files_containing("%PDF") == 1
   })
 }
@@ -48,9 +49,7 @@ test "going back to an earlier file whose copy was lost is a revision, and both 
     expect upload(ann, path, "A").text_at("status") == "in_review"
     expect ann.get("{path}/history").int_at("items.size") == 4
     wait(5s)
-    for name in ["ann", "rae", "rob"] {
-      expect since.outgoing_calls("MAIL {address_of(name)}").size == 1
-    }
+    for name in ["ann", "rae", "rob"] { expect mails_to(name, since).size == 1 }
 
     for text in ["A", "B"] { expect ann.get(url_of(path, text)).body == pdf(text) }
   })

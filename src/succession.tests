@@ -2,8 +2,8 @@
 import json { Json }
 import server/scenarios { Reply, TestClient, checkpoint, kill, start, wait }
 import ./helpers {
-  address_of, decide, hand_over, hash_of, id_of, join, organizer, pdf, register, register_as,
-  reviewer, upload, url_of, with_server,
+  count_mails, decide, hand_over, hash_of, id_of, join, mails_to, organizer, pdf, register,
+  register_as, reviewer, upload, url_of, with_server,
 }
 
 with scenarios
@@ -70,7 +70,7 @@ fn Cast.hand_anns_to_bo(self) {
   expect titles(@rae.get("/boards/animal_care/queue")) == ["Fish", "Ants"]
   expect @bo.get("{@mice}/history?limit=3").json_at("items") == first_three
   wait(5s)
-  expect since.outgoing_calls("MAIL").is_empty()
+  expect count_mails(since) == 0
 }
 
 fn Cast.leave_ann_nothing(self) {
@@ -103,9 +103,7 @@ fn Cast.revise_as_bo(self) {
   since = checkpoint()
   expect upload(@bo, @mice, "B").text_at("status") == "in_review"
   wait(5s)
-  expect ["bo", "rae", "rob", "ann"].map(
-    name => since.outgoing_calls("MAIL {address_of(name)}").size
-  ) == [1, 1, 1, 0]
+  expect ["bo", "rae", "rob", "ann"].map(name => mails_to(name, since).size) == [1, 1, 1, 0]
 
   kill()
   start([])
