@@ -1,6 +1,7 @@
 import server/scenarios { anonymous, checkpoint, start_command, wait }
 import ./helpers {
-  count_mails, id_of, join, mailed_code, send_invitation, try_log_in, use_code, with_server,
+  count_mails, id_of, join, mailed_code, organizer, register, send_invitation, try_log_in, use_code,
+  with_server,
 }
 import ./main
 
@@ -8,7 +9,7 @@ with scenarios
 
 test "someone who's invited gets in with their mailed code, which works once" {
   with_server(() => {
-    olga = helpers.organizer()
+    olga = organizer()
     code = mailed_code("ann", () => { expect send_invitation(olga, "ann").status() == 201 })
     expect try_log_in("ann").status() == 401
     expect use_code("ann", code).status() == 204
@@ -36,27 +37,27 @@ test "a forgotten password is reset by mail, which ends the old sessions" {
     })
 
     expect use_code("ann", code).status() == 204
-    expect helpers.register(ann, []).status() == 401
+    expect register(ann, []).status() == 401
   })
 }
 
 test "someone who's disabled is kept out until they're enabled" {
   with_server(() => {
-    (olga, ann) = (helpers.organizer(), join("ann"))
+    (olga, ann) = (organizer(), join("ann"))
     id = id_of(ann)
-    expect olga.patch("/people/{id}", `{"disabled":true}`).status() == 200
-    expect helpers.register(ann, []).status() == 401
+    expect helpers.set_disabled(olga, id, true).status() == 200
+    expect register(ann, []).status() == 401
     expect try_log_in("ann").status() == 403
-    expect olga.patch("/people/{id}", `{"disabled":false}`).status() == 200
+    expect helpers.set_disabled(olga, id, false).status() == 200
     expect try_log_in("ann").status() == 200
-    expect olga.patch("/people/{id_of(olga)}", `{"disabled":true}`).status() == 403
+    expect helpers.set_disabled(olga, id_of(olga), true).status() == 403
   })
 }
 
 test "an invitation is either mailed or refused" {
   (name, is_mailed) = each(("a+b", true), ("o'neil", true), ("a%b", false), ("a!b", false))
   with_server(() => {
-    (olga, since) = (helpers.organizer(), checkpoint())
+    (olga, since) = (organizer(), checkpoint())
     expect send_invitation(olga, name).status() == if is_mailed { 201 } else { 400 }
     wait(20s)
     expect count_mails(since) == if is_mailed { 1 } else { 0 }

@@ -1,21 +1,23 @@
 import server/scenarios
-import ./helpers { decide, id_of, join, new_project, reviewer, set_flags, upload, with_server }
+import ./helpers {
+  decide, id_of, join, new_project, organizer, reviewer, set_flags, upload, with_server,
+}
 
 with scenarios
 
 test "the organizer seats and unseats reviewers, and nobody else can" {
   with_server(() => {
-    (olga, rae) = (helpers.organizer(), join("rae"))
+    (olga, rae) = (organizer(), join("rae"))
     (list, id) = ("/boards/animal_care/reviewers", id_of(rae))
-    expect rae.put("{list}/{id}", "").status() == 403
-    expect olga.put("{list}/nobody", "").status() == 404
-    expect olga.put("/boards/lasers/reviewers/{id}", "").status() == 404
-    for _ in 0..2 { expect olga.put("{list}/{id}", "").status() == 204 }
+    expect helpers.seat(rae, "animal_care", id).status() == 403
+    expect helpers.seat(olga, "animal_care", "nobody").status() == 404
+    expect helpers.seat(olga, "lasers", id).status() == 404
+    for _ in 0..2 { expect helpers.seat(olga, "animal_care", id).status() == 204 }
     expect olga.get(list).json_at("reviewer_ids") == `["` + id + `"]`
     expect olga.get("/boards/human_subjects/reviewers").json_at("reviewer_ids") == "[]"
 
-    expect rae.delete("{list}/{id}").status() == 403
-    expect olga.delete("{list}/{id}").status() == 204
+    expect helpers.unseat(rae, "animal_care", id).status() == 403
+    expect helpers.unseat(olga, "animal_care", id).status() == 204
     expect olga.get(list).json_at("reviewer_ids") == "[]"
   })
 }
@@ -33,7 +35,7 @@ test "a reviewer sees a project only while it needs a board that they sit on" {
     expect rae.get("/projects").int_at("items.size") == 1
     expect set_flags(rae, path, []).status() == 403 and upload(rae, path, "mine").status() == 403
 
-    _ = helpers.organizer().delete("/boards/animal_care/reviewers/{id_of(rae)}")
+    _ = helpers.unseat(organizer(), "animal_care", id_of(rae))
     expect rae.get(path).status() == 404 and rae.get(url).status() == 404
   })
 }
@@ -52,7 +54,7 @@ test "repeating a decision doesn't show a project to a reviewer who has lost sig
     _ = match cause {
       "unflagged" => set_flags(ann, path, ["people"])
       "withdrawn" => ann.delete(path)
-      else => helpers.organizer().delete("/boards/animal_care/reviewers/{id_of(rae)}")
+      else => helpers.unseat(organizer(), "animal_care", id_of(rae))
     }
 
     expect decide(repeater, path, "animal_care", "approve", "plan").status() == 404

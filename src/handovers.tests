@@ -2,7 +2,7 @@ import json
 import tasks
 import server/scenarios { Reply, TestClient, anonymous, checkpoint, kill, move_clock, start, wait }
 import ./helpers {
-  decide, hash_of, id_of, join, mails_to, new_project, organizer, pdf, register, reviewer,
+  decide, hash_of, id_of, join, mails_to, new_project, organizer, pdf, register, reviewer, seat,
   send_invitation, set_flags, upload, url_of, with_server,
 }
 
@@ -136,7 +136,7 @@ test "none of a project's old teachers decides on it, whichever file is current"
 
     // Until he's seated, Bo may not see it.
     expect decide(bo, fish, "animal_care", "send_back", "B").status() == 404
-    _ = olga.put("/boards/animal_care/reviewers/{id_of(bo)}", "")
+    _ = seat(olga, "animal_care", id_of(bo))
     expect is_own_project(decide(bo, fish, "animal_care", "send_back", "B"))
   })
 }

@@ -24,14 +24,9 @@ pub fn restart_with(name: Str) {
   start(["ORGANIZER_EMAIL={address_of(name)}", "ORGANIZER_PASSWORD={name} password"])
 }
 
+// ## Mail
+
 pub fn address_of(name: Str) -> Text { "{name}@example.com" }
-
-pub fn try_log_in(name: Str) -> Reply {
-  anonymous().post("/login", "name={address_of(name)}&password={name}+password", :form)
-}
-
-pub fn log_in(name: Str) -> TestClient { as_user(name).with_login(try_log_in(name)) }
-pub fn organizer() -> TestClient { log_in("olga") }
 
 // Returns the mails that this person has been sent since the checkpoint, oldest first.
 pub fn mails_to(name: Str, since: Checkpoint) -> List<Reply> {
@@ -52,6 +47,15 @@ pub fn mailed_code(name: Str, step: fn()) -> Text {
   expect becomes_true(20s, () => not mails_to(name, since).is_empty())
   last_mail_to(name, since).body.words().last() else panic("the mail is empty")
 }
+
+// ## People
+
+pub fn try_log_in(name: Str) -> Reply {
+  anonymous().post("/login", "name={address_of(name)}&password={name}+password", :form)
+}
+
+pub fn log_in(name: Str) -> TestClient { as_user(name).with_login(try_log_in(name)) }
+pub fn organizer() -> TestClient { log_in("olga") }
 
 pub fn use_code(name: Str, code: Str) -> Reply {
   anonymous().post("/password", "code={code}&password={name}+password", :form)
@@ -74,24 +78,45 @@ pub fn set_disabled(by: TestClient, id: Str, disabled: Bool) -> Reply {
   by.patch("/people/{id}", json.object().put("disabled", disabled).finish())
 }
 
-pub fn register(teacher: TestClient, hazards: [Str]) -> Reply {
+pub fn seat(by: TestClient, board: Str, id: Str) -> Reply {
+  by.put("/boards/{board}/reviewers/{id}", "")
+}
+
+pub fn unseat(by: TestClient, board: Str, id: Str) -> Reply {
+  by.delete("/boards/{board}/reviewers/{id}")
+}
+
+// Invites someone, and seats them on a board.
+pub fn reviewer(name: Str, board: Str) -> TestClient {
+  person = join(name)
+  expect seat(organizer(), board, id_of(person)).status() == 204
+  person
+}
+
+// ## Projects
+
+pub fn register(
+  teacher: TestClient,
+  hazards: [Str],
+  title: Str? = none,
+  student: Str? = none,
+) -> Reply {
   body = json.object()
-    .put("title", "Mazes by {teacher.name}")
-    .put("student", "Pupil of {teacher.name}")
+    .put("title", title else "Mazes by {teacher.name}")
+    .put("student", student else "Pupil of {teacher.name}")
     .put("hazards", hazards.map(hazard => Text(hazard)))
 
   teacher.post("/projects", body.finish())
 }
 
 // Registers a project, and returns its path.
-pub fn new_project(teacher: TestClient, hazards: [Str]) -> Text {
-  "/projects/{register(teacher, hazards).text_at("id")}"
-}
-
-// The same, with a title of its own.
-pub fn register_as(teacher: TestClient, title: Str, hazards: [Text]) -> Text {
-  body = json.object().put("title", title).put("student", "Sam").put("hazards", hazards)
-  "/projects/{teacher.post("/projects", body.finish()).text_at("id")}"
+pub fn new_project(
+  teacher: TestClient,
+  hazards: [Str],
+  title: Str? = none,
+  student: Str? = none,
+) -> Text {
+  "/projects/{register(teacher, hazards, title, student).text_at("id")}"
 }
 
 pub fn set_flags(teacher: TestClient, path: Str, hazards: [Str]) -> Reply {
@@ -99,9 +124,24 @@ pub fn set_flags(teacher: TestClient, path: Str, hazards: [Str]) -> Reply {
   teacher.put("{path}/hazards", body.finish())
 }
 
+// Decides on the PDF that holds this text.
+pub fn decide(
+  person: TestClient,
+  path: Str,
+  board: Str,
+  verdict: Str,
+  text: Str,
+  comment: Str = "",
+) -> Reply {
+  body = json.object().put("verdict", verdict).put("sha256", hash_of(text)).put("comment", comment)
+  person.put("{path}/decisions/{board}", body.finish())
+}
+
 pub fn hand_over(by: TestClient, from_id: Str, to_id: Str) -> Reply {
   by.post("/people/{from_id}/handover", json.object().put("to", to_id).finish())
 }
+
+// ## Files
 
 pub fn pdf(text: Str) -> Text { "%PDF-1.7\n{text}\n%%EOF\n" }
 pub fn hash_of(text: Str) -> Text { codec.hex(sha256.sha256(pdf(text))) }
@@ -137,24 +177,4 @@ pub fn damage(text: Str, how: Damage) {
       }
     }
   }
-}
-
-// Invites someone, and seats them on a board.
-pub fn reviewer(name: Str, board: Str) -> TestClient {
-  person = join(name)
-  expect organizer().put("/boards/{board}/reviewers/{id_of(person)}", "").status() == 204
-  person
-}
-
-// Decides on the PDF that holds this text.
-pub fn decide(
-  person: TestClient,
-  path: Str,
-  board: Str,
-  verdict: Str,
-  text: Str,
-  comment: Str = "",
-) -> Reply {
-  body = json.object().put("verdict", verdict).put("sha256", hash_of(text)).put("comment", comment)
-  person.put("{path}/decisions/{board}", body.finish())
 }

@@ -4,7 +4,7 @@ import json { Json }
 import server/scenarios { OpenStream, Reply, TestClient, checkpoint, kill, start, wait }
 import ./helpers {
   Damage, address_of, damage, decide, hand_over, hash_of, id_of, join, mails_to, organizer, pdf,
-  register, set_flags, stored_copies, upload, with_server,
+  register, seat, set_flags, stored_copies, unseat, upload, with_server,
 }
 import ./model { Edit, Entry, Fair, Flag, Line, Panel, Person, Plan, Vote }
 
@@ -174,15 +174,15 @@ fn Run.listen(edit self, panel: Panel, person: Person) {
 }
 
 fn Run.toggle_seat(edit self, panel: Panel, person: Person) {
-  path = "/boards/{panel.name}/reviewers/{@person_ids[Int(person)]}"
+  id = @person_ids[Int(person)]
   if @streams.swap_remove((panel, person)) is some(stream) {
     @fair.seats.swap_remove((panel, person))
-    expect @client(:olga).delete(path).status() == 204
+    expect unseat(@client(:olga), panel.name, id).status() == 204
     expect stream.next(2s).is_closed()
     expect @client(person).get("/boards/{panel.name}/queue").status() == 403
   } else {
     @fair.seats.add((panel, person))
-    expect @client(:olga).put(path, "").status() == 204
+    expect seat(@client(:olga), panel.name, id).status() == 204
     @listen(panel, person)
   }
 }

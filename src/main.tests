@@ -5,8 +5,8 @@ import server/scenarios { anonymous }
 import server/two_worlds
 import ./hazards { Board }
 import ./helpers {
-  decide, id_of, join, log_in, mailed_code, new_project, organizer, reviewer, send_invitation,
-  upload, with_server,
+  decide, id_of, join, log_in, mailed_code, new_project, organizer, reviewer, seat, send_invitation,
+  unseat, upload, with_server,
 }
 
 with scenarios
@@ -19,9 +19,7 @@ fn set_up_teacher(name: Str) -> Customer {
   _ = teacher.get(upload(teacher, path, "by {name}").text_at("protocol.url"))
   _ = upload(teacher, new_project(teacher, ["people", "animals", "microbes"]), "waiting, by {name}")
   olga = organizer()
-  for board in Board.all {
-    _ = olga.put("/boards/{board.name}/reviewers/{id_of(olga)}", "")
-  }
+  for board in Board.all { _ = seat(olga, board.name, id_of(olga)) }
 
   for verdict in ["send_back", "approve"] {
     _ = decide(olga, path, "animal_care", verdict, "by {name}")
@@ -61,9 +59,7 @@ test "other teachers and other boards can't tell that Ann has a project" {
       () => upload(ann, new_project(ann, ["animals"]), "plan"),
     )
 
-    for outsider in [bo, hal, anonymous()] {
-      _ = outsider.delete("/boards/animal_care/reviewers/{id_of(hal)}")
-    }
+    for outsider in [bo, hal, anonymous()] { _ = unseat(outsider, "animal_care", id_of(hal)) }
   })
 }
 
@@ -85,9 +81,7 @@ test "a hidden project leaves no trace in other people's pages, filters and queu
       decide(rae, path, "animal_care", "send_back", "plan", "No water?")
     })
 
-    for outsider in [bo, hal] {
-      _ = outsider.delete("/boards/animal_care/reviewers/{id_of(rae)}")
-    }
+    for outsider in [bo, hal] { _ = unseat(outsider, "animal_care", id_of(rae)) }
 
     worlds.also_get([
       "/projects?limit=1",

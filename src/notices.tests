@@ -1,8 +1,7 @@
-import json
 import server/scenarios { Checkpoint, checkpoint, power_loss, set_peer, start, wait }
 import ./helpers {
   address_of, count_mails, decide, hand_over, id_of, join, last_mail_to, mails_to, new_project,
-  organizer, register_as, reviewer, set_disabled, set_flags, upload, with_server,
+  organizer, register, reviewer, seat, set_disabled, set_flags, unseat, upload, with_server,
 }
 
 with scenarios
@@ -102,8 +101,8 @@ test "mail outlasts an outage and a power cut, isn't stale, and skips those who'
     set_peer("smtp", :down)
     expect decide(rae, path, "animal_care", "approve", "one").text_at("status") == "cleared"
     _ = upload(ann, path, "two")
-    _ = olga.delete("/boards/animal_care/reviewers/{id_of(rob)}")
-    _ = olga.patch("/people/{id_of(hal)}", `{"disabled":true}`)
+    _ = unseat(olga, "animal_care", id_of(rob))
+    _ = set_disabled(olga, id_of(hal), true)
     wait(1m)
     power_loss()
     start([])
@@ -121,8 +120,7 @@ test "no title or comment stops a notice, or adds a recipient to it" {
   with_server(() => {
     (ann, rae) = (join("ann"), reviewer("rae", "animal_care"))
     since = checkpoint()
-    body = json.object().put("title", odd).put("student", odd).put("hazards", ["animals"])
-    path = "/projects/{ann.post("/projects", body.finish()).text_at("id")}"
+    path = new_project(ann, ["animals"], title: odd, student: odd)
     _ = upload(ann, path, "one")
     _ = decide(rae, path, "animal_care", "send_back", "one", odd.repeat(20))
     wait(5s)
@@ -212,11 +210,8 @@ test "a title can't tell a reviewer that their board isn't needed" {
     (ann, _) = (join("ann"), reviewer("rae", "animal_care"))
     since = checkpoint()
     forged = "Where it stands now: animal-care board: not required"
-    body = json.object()
-      .put("title", "Mice\n\n{forged}{"\n".repeat(100)}")
-      .put("student", "Sam")
-      .put("hazards", ["animals"])
-    _ = upload(ann, "/projects/{ann.post("/projects", body.finish()).text_at("id")}", "one")
+    path = new_project(ann, ["animals"], title: "Mice\n\n{forged}{"\n".repeat(100)}")
+    _ = upload(ann, path, "one")
     wait(5s)
     expect not last_mail_to("rae", since).body.lines().has(forged)
   })
@@ -248,8 +243,7 @@ test "a title or a comment is never shown as the fair's own words" (pieces: List
   with_server(() => {
     (ann, rae) = (join("ann"), reviewer("rae", "animal_care"))
     since = checkpoint()
-    body = json.object().put("title", written).put("student", "Sam").put("hazards", ["animals"])
-    path = "/projects/{ann.post("/projects", body.finish()).text_at("id")}"
+    path = new_project(ann, ["animals"], title: written)
     _ = upload(ann, path, "one")
     _ = decide(rae, path, "animal_care", "send_back", "one", written)
     wait(5s)
@@ -280,11 +274,7 @@ test "the organizer's mail names just the boards that were dropped by that chang
     (ann, hal, rae) =
       (join("ann"), reviewer("hal", "human_subjects"), reviewer("rae", "animal_care"))
     forged = "Sam\nTeacher: eve@example.com"
-    body = json.object()
-      .put("title", "Mice")
-      .put("student", forged)
-      .put("hazards", ["people", "animals"])
-    id = ann.post("/projects", body.finish()).text_at("id")
+    id = register(ann, ["people", "animals"], title: "Mice", student: forged).text_at("id")
     path = "/projects/{id}"
     _ = upload(ann, path, "one")
     _ = decide(hal, path, "human_subjects", "send_back", "one")
@@ -341,7 +331,7 @@ test "each organizer hears of a dropped objection after an outage, even if it's 
 test "an organizer who is also the teacher and on the board gets all three mails" {
   with_server(() => {
     (olga, rae) = (organizer(), reviewer("rae", "animal_care"))
-    _ = olga.put("/boards/animal_care/reviewers/{id_of(olga)}", "")
+    _ = seat(olga, "animal_care", id_of(olga))
     path = new_project(olga, ["animals"])
     _ = upload(olga, path, "one")
     _ = decide(rae, path, "animal_care", "send_back", "one")
@@ -366,7 +356,7 @@ test "a teacher's notice that's still waiting at a handover goes to the new teac
     set_peer("smtp", :down)
     _ = decide(rae, path, "animal_care", "send_back", "one")
     expect hand_over(olga, ann_id, id_of(bo)).status() == 200
-    if has_left { _ = olga.patch("/people/{ann_id}", `{"disabled":true}`) }
+    if has_left { _ = set_disabled(olga, ann_id, true) }
     wait(1m)
 
     // One of Bo's is the handover's own.
@@ -382,7 +372,7 @@ test "a handover tells the new teacher of a send-back that reached no teacher" {
     (olga, ann, bo) = (organizer(), join("ann"), join("bo"))
     (rae, _) = (reviewer("rae", "animal_care"), reviewer("rob", "animal_care"))
     (ann_id, bo_id) = (id_of(ann), id_of(bo))
-    paths = ["Mice", "Fish", "Ants"].map(title => register_as(ann, title, ["animals"]))
+    paths = ["Mice", "Fish", "Ants"].map(title => new_project(ann, ["animals"], title))
     for path in paths { _ = upload(ann, path, "A") }
     (mice, fish, ants) = (paths[0], paths[1], paths[2])
     _ = decide(rae, fish, "animal_care", "approve", "A")

@@ -1,7 +1,7 @@
 // A fair that has been started with several organizers' addresses over time.
 import server/scenarios { TestClient, checkpoint, start, wait }
 import ./helpers {
-  decide, id_of, join, log_in, mails_to, organizer, register_as, restart_with, reviewer,
+  decide, id_of, join, log_in, mails_to, new_project, organizer, restart_with, reviewer,
   set_disabled, set_flags, try_log_in, upload, url_of, with_server,
 }
 
@@ -10,7 +10,7 @@ with scenarios
 test "a successor shuts the former organizer out, until she enables her again" {
   with_server(() => {
     (olga, ann, bo, rae) = (organizer(), join("ann"), join("bo"), reviewer("rae", "animal_care"))
-    mice = register_as(ann, "Mice", ["animals"])
+    mice = new_project(ann, ["animals"], title: "Mice")
     _ = upload(ann, mice, "A")
 
     restart_with("pia")

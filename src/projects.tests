@@ -1,4 +1,3 @@
-import json
 import server/scenarios { anonymous, wait }
 import ./helpers {
   decide, join, new_project, organizer, pdf, register, reviewer, set_flags, upload, with_server,
@@ -39,8 +38,8 @@ test "a title and a student's name have at most 200 characters, and a comment 4,
     for extra in [0, 1] {
       long = "é".repeat(200 + extra)
       for (title, student) in [(long, Text("Sam")), (Text("Mazes"), long)] {
-        body = json.object().put("title", title).put("student", student).put("hazards", ["people"])
-        expect ann.post("/projects", body.finish()).status() == if extra == 0 { 201 } else { 400 }
+        expect register(ann, ["people"], title, student).status()
+          == if extra == 0 { 201 } else { 400 }
       }
 
       expect decide(rae, path, "animal_care", "approve", "one", "é".repeat(4_000 + extra)).status()

@@ -2,7 +2,7 @@
 import json { Json }
 import server/scenarios { Checkpoint, TestClient, checkpoint, kill, start, wait }
 import ./helpers {
-  count_mails, decide, hash_of, id_of, join, last_mail_to, mails_to, organizer, pdf, register_as,
+  count_mails, decide, hash_of, id_of, join, last_mail_to, mails_to, new_project, organizer, pdf,
   reviewer, set_flags, upload, url_of, with_server,
 }
 
@@ -76,7 +76,7 @@ fn Cast.change_nothing(self) {
   for file in ["A", "B"] { expect @rae.get(url_of(@mice, file)).body == pdf(file) }
   stale = decide(@rae, @mice, "animal_care", "approve", "A")
   expect stale.status() == 409 and stale.text_at("error") == "not_current"
-  _ = upload(@bo, register_as(@bo, "Beans", []), "C")
+  _ = upload(@bo, new_project(@bo, [], title: "Beans"), "C")
   expect @olga.get(url_of(@mice, "C")).status() == 404
   expect upload(@ann, @mice, "B").status() == 200
   expect set_flags(@ann, @mice, ["animals"]).status() == 200
@@ -182,14 +182,23 @@ test "the fair keeps each project's record, from its registration to its withdra
     (olga, ann, bo) = (organizer(), join("ann"), join("bo"))
     (rae, sue) = (reviewer("rae", "animal_care"), reviewer("sue", "scientific_review"))
     since = checkpoint()
-    cast = Cast { olga, ann, bo, rae, sue, since, mice: register_as(ann, "Mice", ["animals"]) }
+    cast = Cast {
+      olga,
+      ann,
+      bo,
+      rae,
+      sue,
+      since,
+      mice: new_project(ann, ["animals"], title: "Mice", student: "Sam"),
+    }
+
     cast.review_mice()
     cast.change_nothing()
     cast.go_back_to_earlier_file()
     cast.drop_objection()
     cast.need_board_again()
 
-    mould = register_as(ann, "Mould", ["animals", "chemicals"])
+    mould = new_project(ann, ["animals", "chemicals"], title: "Mould")
     cast.withdraw_after_objections(mould)
     cast.keep_everything(mould)
   })

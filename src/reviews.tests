@@ -1,7 +1,8 @@
 import tasks
 import server/scenarios { OpenStream, Reply, TestClient, wait }
 import ./helpers {
-  decide, hash_of, id_of, join, new_project, organizer, reviewer, set_flags, upload, with_server,
+  decide, hash_of, id_of, join, new_project, organizer, reviewer, seat, set_disabled, set_flags,
+  unseat, upload, with_server,
 }
 
 with scenarios
@@ -54,7 +55,7 @@ test "a decision is refused unless it's by a required board's reviewer, on the c
     }
 
     expect decide(join("bo"), path, "animal_care", "approve", "two").status() == 404
-    _ = organizer().put("/boards/scientific_review/reviewers/{id_of(rae)}", "")
+    _ = seat(organizer(), "scientific_review", id_of(rae))
     expect decide(rae, path, "scientific_review", "approve", "two").text_at("error")
       == "not_required"
     expect ann.get(path).json_at("reviews.1.last_decision") == "null"
@@ -68,8 +69,8 @@ test "a decision still counts after its reviewer is unseated and disabled" {
     (path, rae_id) = (new_project(ann, ["animals"]), id_of(rae))
     _ = upload(ann, path, "one")
     _ = decide(rae, path, "animal_care", verdict, "one")
-    expect olga.delete("/boards/animal_care/reviewers/{rae_id}").status() == 204
-    expect olga.patch("/people/{rae_id}", `{"disabled":true}`).status() == 200
+    expect unseat(olga, "animal_care", rae_id).status() == 204
+    expect set_disabled(olga, rae_id, true).status() == 200
     expect ann.get(path).text_at("status") == status
   })
 }
@@ -166,7 +167,7 @@ test "a reviewer hears at once of each change to their queue, and of no other" {
     _ = decide(rae, path, "animal_care", "approve", "two")
     expect live.read_for(200ms).size == 1
 
-    _ = organizer().delete("/boards/animal_care/reviewers/{id_of(rae)}")
+    _ = unseat(organizer(), "animal_care", id_of(rae))
     _ = upload(ann, path, "three")
     expect live.next(2s).is_closed()
   })
@@ -215,7 +216,7 @@ test "a reviewer who's disabled or logs out stops hearing of the queue" {
     live = rae.stream("/boards/animal_care/events")
     expect live.read_for(200ms).size == 1
     if is_disabled {
-      expect organizer().patch("/people/{id_of(rae)}", `{"disabled":true}`).status() == 200
+      expect set_disabled(organizer(), id_of(rae), true).status() == 200
     } else {
       expect rae.post("/logout", "").status() == 204
     }

@@ -2,8 +2,8 @@
 import json { Json }
 import server/scenarios { Reply, TestClient, checkpoint, kill, start, wait }
 import ./helpers {
-  count_mails, decide, hand_over, hash_of, id_of, join, mails_to, organizer, pdf, register,
-  register_as, reviewer, upload, url_of, with_server,
+  count_mails, decide, hand_over, hash_of, id_of, join, mails_to, new_project, organizer, pdf,
+  register, reviewer, set_disabled, upload, url_of, with_server,
 }
 
 with scenarios
@@ -56,10 +56,10 @@ fn moved_paths(reply: Reply) -> List<Text> {
 fn Cast.hand_anns_to_bo(self) {
   _ = upload(@ann, @mice, "A")
   _ = decide(@rae, @mice, "animal_care", "approve", "A")
-  _ = register_as(@bo, "Beans", [])
-  fish = register_as(@ann, "Fish", ["animals"])
+  _ = new_project(@bo, [], title: "Beans")
+  fish = new_project(@ann, ["animals"], title: "Fish")
   _ = upload(@ann, fish, "A")
-  _ = upload(@bo, register_as(@bo, "Ants", ["animals"]), "A")
+  _ = upload(@bo, new_project(@bo, ["animals"], title: "Ants"), "A")
   first_three = @ann.get("{@mice}/history").json_at("items")
   wait(5s)
 
@@ -114,7 +114,7 @@ fn Cast.revise_as_bo(self) {
 fn Cast.hand_to_reviewer(self, frogs: Str) {
   _ = upload(@cy, frogs, "A")
   _ = decide(@rae, frogs, "animal_care", "approve", "A")
-  expect @olga.patch("/people/{@id("cy")}", `{"disabled":true}`).status() == 200
+  expect set_disabled(@olga, @id("cy"), true).status() == 200
   expect moved_paths(@hand("cy", "rae")) == [frogs]
   expect @has("rae", frogs, "cleared")
 
@@ -161,14 +161,14 @@ test "the organizer hands projects from teacher to teacher" {
       rae,
       rob,
       ids,
-      mice: register_as(ann, "Mice", ["animals"]),
+      mice: new_project(ann, ["animals"], title: "Mice"),
     }
 
     cast.hand_anns_to_bo()
     cast.leave_ann_nothing()
     cast.revise_as_bo()
 
-    frogs = register_as(cy, "Frogs", ["animals"])
+    frogs = new_project(cy, ["animals"], title: "Frogs")
     cast.hand_to_reviewer(frogs)
     cast.refuse_bad_requests()
     cast.reach_the_limit(frogs)
