@@ -1,8 +1,8 @@
 // A revision and a handover through the real routes, with crashes and a failing disk.
 import server/scenarios { checkpoint, wait }
 import ./helpers {
-  decide, hand_over, hash_of, id_of, join, mails_to, new_project, organizer, pdf, reviewer, upload,
-  with_server,
+  count_entries, decide, hand_over, hash_of, id_of, join, mails_to, new_project, organizer, pdf,
+  reviewer, upload, with_server,
 }
 
 with scenarios
@@ -27,7 +27,7 @@ test "whatever fails, a revision is saved whole, with its revocation, entry and 
     expect ann.get(saved.text_at("protocol.url")).body
       == pdf(if is_revised { "two" } else { "one" })
     expect ann.get("{path}/protocol/{hash_of("one")}").body == pdf("one")
-    expect ann.get("{path}/history").int_at("items.size") == if is_revised { 4 } else { 3 }
+    expect count_entries(ann, path) == if is_revised { 4 } else { 3 }
     expect rae.get("/boards/animal_care/queue").int_at("items.size")
       == if is_revised { 1 } else { 0 }
 
@@ -53,8 +53,7 @@ test "whatever fails, a handover moves every project, each with its entry and ma
     if reply.end is :status(200) { expect is_moved }
     for (path, entries) in [(paths[0], 1), (paths[1], 3)] {
       expect olga.get(path).text_at("teacher_id") == if is_moved { bo_id } else { ann_id }
-      expect olga.get("{path}/history").int_at("items.size")
-        == entries + if is_moved { 1 } else { 0 }
+      expect count_entries(olga, path) == entries + if is_moved { 1 } else { 0 }
     }
 
     wait(30m, jumps: 10)

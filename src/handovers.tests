@@ -2,8 +2,8 @@ import json
 import tasks
 import server/scenarios { Reply, TestClient, anonymous, checkpoint, kill, move_clock, start, wait }
 import ./helpers {
-  decide, hash_of, id_of, join, mails_to, new_project, organizer, pdf, register, reviewer, seat,
-  send_invitation, set_flags, upload, url_of, with_server,
+  count_entries, decide, hash_of, id_of, join, mails_to, new_project, organizer, pdf, register,
+  reviewer, seat, send_invitation, set_flags, upload, url_of, with_server,
 }
 
 with scenarios
@@ -120,7 +120,7 @@ test "none of a project's old teachers decides on it, whichever file is current"
     }
 
     expect ann.get(fish).text_at("status") == "in_review"
-    expect ann.get("{fish}/history").int_at("items.size") == 4
+    expect count_entries(ann, fish) == 4
 
     wait(5s)
     since = checkpoint()
@@ -176,7 +176,7 @@ test "each project that moves is one of the organizer's changes, and they move t
     refused = helpers.hand_over(olga, bo_id, ann_id)
     expect refused.status() == 409 and refused.contains("too many changes")
     expect ann.get("/projects").int_at("items.size") == 0
-    expect bo.get("{paths[0]}/history").int_at("items.size") == 30
+    expect count_entries(bo, paths[0]) == 30
 
     // The refusal used none of her changes, and moving nothing needs none.
     _ = bo.delete(extra)
@@ -214,7 +214,7 @@ test "an old teacher's repeated write shows her the project only if she may stil
     }
 
     expect olga.get("/projects").int_at("items.size") == 2
-    expect bo.get("{path}/history").int_at("items.size") == 4
+    expect count_entries(bo, path) == 4
   })
 }
 

@@ -1,6 +1,6 @@
 // Steps that the scenes share. A scene runs the real server on a simulated network, disk and clock.
 import codec
-import json
+import json { Json }
 import sha256
 import server/scenarios {
   Checkpoint, Reply, TestClient, anonymous, as_user, becomes_true, checkpoint, last_as_reply,
@@ -139,6 +139,42 @@ pub fn decide(
 
 pub fn hand_over(by: TestClient, from_id: Str, to_id: Str) -> Reply {
   by.post("/people/{from_id}/handover", json.object().put("to", to_id).finish())
+}
+
+// ## Lists
+
+data Page<T> { items: List<T>, next: Text? }
+Page<T: Json> is Json
+
+// Follows a list to its end, and returns each page's items.
+pub fn read_pages<T: Json + Copy + Owned>(
+  client: TestClient,
+  list: Str,
+  query: Str = "",
+) -> List<List<T>> {
+  var pages = List<List<T>>(), from = ""
+  loop {
+    page = json.decode<Page<T>>(client.get("{list}?from={from}&{query}").body)
+    pages.push(page.items)
+    from = page.next else return pages
+  }
+}
+
+pub fn read_all<T: Json + Copy + Owned>(client: TestClient, list: Str, query: Str = "") -> List<T> {
+  read_pages<T>(client, list, query).flat_map(items => items)
+}
+
+// A project in a list or a queue.
+pub data Listed is Json { id: Text, title: Text }
+
+pub fn Listed.path(self) -> Text { "/projects/{@id}" }
+
+pub fn titles(client: TestClient, list: Str, query: Str = "") -> List<Text> {
+  read_all<Listed>(client, list, query).map(project => project.title)
+}
+
+pub fn count_entries(client: TestClient, path: Str) -> Int {
+  read_all<json.RawJson>(client, "{path}/history").size
 }
 
 // ## Files

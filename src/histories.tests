@@ -4,7 +4,7 @@ import json { Json }
 import server/scenarios { OpenStream, Reply, TestClient, checkpoint, kill, start, wait }
 import ./helpers {
   Damage, address_of, damage, decide, hand_over, hash_of, id_of, join, mails_to, organizer, pdf,
-  register, seat, set_flags, stored_copies, unseat, upload, with_server,
+  read_all, register, seat, set_flags, stored_copies, unseat, upload, with_server,
 }
 import ./model { Edit, Entry, Fair, Flag, Line, Panel, Person, Plan, Vote }
 
@@ -39,9 +39,6 @@ data ShownLine is Json {
   to_id: Text?,
 }
 
-data ShownPage<T> { items: List<T>, next: Text? }
-ShownPage<T: Json> is Json
-
 fn names_of(flags: Set<Flag>) -> List<Text> {
   Flag.all.filter(flag => flags.has(flag)).map(flag => Text(flag.name))
 }
@@ -59,14 +56,9 @@ fn shown(entry: Entry) -> Shown {
   }
 }
 
-// Reads a list to its end, in pages so small that most lists need several.
-fn read_all<T: Json + Copy + Owned>(client: TestClient, path: Str, filter: Str = "") -> List<T> {
-  var items = List<T>(), from = ""
-  loop {
-    page = json.decode<ShownPage<T>>(client.get("{path}?limit=2&from={from}&{filter}").body)
-    items.extend(page.items)
-    from = page.next else return items
-  }
+// The pages are so small that most lists need several.
+fn read_list<T: Json + Copy + Owned>(client: TestClient, list: Str, filter: Str = "") -> List<T> {
+  read_all<T>(client, list, "limit=2&{filter}")
 }
 
 // ## Taking a step on the server and in the model
@@ -229,15 +221,15 @@ fn Run.act(edit self, slot: Slot, action: Action) {
 fn Run.check_lists(self) {
   for person in Person.all {
     visible = @fair.entries.filter(entry => @fair.can_see(person, entry))
-    expect read_all<Shown>(@client(person), "/projects")
+    expect read_list<Shown>(@client(person), "/projects")
       == visible.filter(entry => not entry.is_withdrawn).map(shown)
-    expect read_all<Shown>(@client(person), "/projects", "dropped=true")
+    expect read_list<Shown>(@client(person), "/projects", "dropped=true")
       == visible.filter(entry => not entry.dropped().is_empty()).map(shown)
   }
 
   for panel in Panel.all {
     for person in @fair.reviewers(panel) {
-      expect read_all<Shown>(@client(person), "/boards/{panel.name}/queue")
+      expect read_list<Shown>(@client(person), "/boards/{panel.name}/queue")
         == @fair.queue(panel).map(shown)
     }
   }
@@ -259,10 +251,10 @@ fn Run.check_project(self, id: Str) {
   status = found?.status() else "cleared"
   alike = @fair.entries.filter(entry => entry.status() == status)
   for filter in ["status={status}", "status={status}&dropped=false"] {
-    expect read_all<Shown>(@client(:olga), "/projects", filter) == alike.map(shown)
+    expect read_list<Shown>(@client(:olga), "/projects", filter) == alike.map(shown)
   }
 
-  expect read_all<Shown>(@client(:olga), "/projects", "status={status}&dropped=true")
+  expect read_list<Shown>(@client(:olga), "/projects", "status={status}&dropped=true")
     == alike.filter(entry => not entry.dropped().is_empty()).map(shown)
 }
 
@@ -287,7 +279,7 @@ fn Run.check_history(self, id: Str) {
   (found, path) = (@fair.find(id), "/projects/{id}/history")
   for person in Person.all {
     if found is some(entry) and @fair.can_see(person, entry) {
-      expect read_all<ShownLine>(@client(person), path)
+      expect read_list<ShownLine>(@client(person), path)
         == List.filled_by(entry.history.size, i => @shown_line(i + 1, entry.history[i]))
     } else {
       expect @client(person).get(path).status() == 404

@@ -1,6 +1,7 @@
 import server/scenarios { anonymous, wait }
 import ./helpers {
-  decide, join, new_project, organizer, pdf, register, reviewer, set_flags, upload, with_server,
+  Listed, decide, join, new_project, organizer, pdf, read_pages, register, reviewer, set_flags,
+  upload, with_server,
 }
 
 with scenarios
@@ -75,11 +76,8 @@ test "projects are listed in pages, oldest first" {
   with_server(() => {
     (ann, bo) = (join("ann"), join("bo"))
     paths = [new_project(ann, []), new_project(bo, []), new_project(ann, [])]
-    first = ann.get("/projects?limit=1")
-    second = ann.get("/projects?limit=1&from={first.text_at("next")}")
-    expect "/projects/{first.text_at("items.0.id")}" == paths[0]
-    expect "/projects/{second.text_at("items.0.id")}" == paths[2]
-    expect second.json_at("next") == "null"
+    pages = read_pages<Listed>(ann, "/projects", "limit=1")
+    expect pages.map(page => page.map(project => project.path())) == [[paths[0]], [paths[2]]]
     expect organizer().get("/projects").int_at("items.size") == 3
   })
 }

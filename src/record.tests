@@ -2,16 +2,13 @@
 import json { Json }
 import server/scenarios { Checkpoint, TestClient, checkpoint, kill, start, wait }
 import ./helpers {
-  count_mails, decide, hash_of, id_of, join, last_mail_to, mails_to, new_project, organizer, pdf,
-  reviewer, set_flags, upload, url_of, with_server,
+  count_entries, count_mails, decide, hash_of, id_of, join, last_mail_to, mails_to, new_project,
+  organizer, pdf, read_all, read_pages, reviewer, set_flags, titles, upload, url_of, with_server,
 }
 
 with scenarios
 
 data Line is Json { number: Int, kind: Text, sha256: Text?, status: Text }
-data History is Json { items: List<Line>, next: Text? }
-data Titled is Json { title: Text }
-data Listed is Json { items: List<Titled> }
 
 // `mice` is that project's path, and `since` is from before it was registered.
 data Cast {
@@ -24,13 +21,7 @@ data Cast {
   mice: Text,
 }
 
-fn history(person: TestClient, path: Str, query: Str = "") -> History {
-  json.decode<History>(person.get("{path}/history?{query}").body)
-}
-
-fn titles(person: TestClient, query: Str) -> List<Text> {
-  json.decode<Listed>(person.get("/projects?{query}").body).items.map(item => item.title)
-}
+fn history(person: TestClient, path: Str) -> List<Line> { read_all<Line>(person, "{path}/history") }
 
 fn Cast.olgas_mails(self) -> Int {
   wait(5s)
@@ -47,7 +38,7 @@ fn Cast.review_mice(self) {
   _ = decide(@rae, @mice, "animal_care", "send_back", "A", "Too few cages")
   _ = upload(@ann, @mice, "B")
   _ = decide(@rae, @mice, "animal_care", "approve", "B")
-  expect history(@ann, @mice).items == [
+  expect history(@ann, @mice) == [
     Line { number: 1, kind: "registered", sha256: none, status: "awaiting_protocol" },
     Line { number: 2, kind: "uploaded", sha256: hash_of("A"), status: "in_review" },
     Line { number: 3, kind: "decided", sha256: hash_of("A"), status: "sent_back" },
@@ -62,14 +53,8 @@ fn Cast.review_mice(self) {
   for person in [@rae, @olga] { expect person.get("{@mice}/history").body == entries.body }
   for person in [@bo, @sue] { expect person.get("{@mice}/history").status() == 404 }
 
-  var pages = List<List<Int>>(), from = ""
-  loop {
-    page = history(@ann, @mice, "limit=2&from={from}")
-    pages.push(page.items.map(line => line.number))
-    from = page.next else break
-  }
-
-  expect pages == [[1, 2], [3, 4], [5]]
+  pages = read_pages<Line>(@ann, "{@mice}/history", "limit=2")
+  expect pages.map(page => page.map(line => line.number)) == [[1, 2], [3, 4], [5]]
 }
 
 fn Cast.change_nothing(self) {
@@ -81,13 +66,13 @@ fn Cast.change_nothing(self) {
   expect upload(@ann, @mice, "B").status() == 200
   expect set_flags(@ann, @mice, ["animals"]).status() == 200
   expect @ann.call_with_bytes("PUT", "{@mice}/protocol", "some text").status() == 415
-  expect history(@ann, @mice).items.size == 5
+  expect count_entries(@ann, @mice) == 5
 }
 
 fn Cast.go_back_to_earlier_file(self) {
   first_five = @ann.get("{@mice}/history").json_at("items")
   expect upload(@ann, @mice, "A").text_at("status") == "in_review"
-  expect history(@ann, @mice).items[5]
+  expect history(@ann, @mice)[5]
     == Line { number: 6, kind: "uploaded", sha256: hash_of("A"), status: "in_review" }
   expect @ann.get("{@mice}/history?limit=5").json_at("items") == first_five
 
@@ -96,7 +81,7 @@ fn Cast.go_back_to_earlier_file(self) {
     expect decide(repeater, @mice, "animal_care", "send_back", "A").status() == 200
   }
 
-  expect history(@ann, @mice).items.size == 7
+  expect count_entries(@ann, @mice) == 7
   expect @olgas_mails() == 0
 }
 
@@ -105,14 +90,14 @@ fn Cast.drop_objection(self) {
   unflagged = set_flags(@ann, @mice, [])
   expect unflagged.text_at("status") == "cleared"
   expect unflagged.json_at("dropped_objections") == `["animal_care"]`
-  expect history(@ann, @mice).items.size == 9
+  expect count_entries(@ann, @mice) == 9
   expect @olgas_mails() == 1
   id = unflagged.text_at("id")
   expect @olga_was_told(["Mice", id, "Sam", "ann@example.com", "animal-care board"])
 
   query = "dropped=true&status=cleared"
-  for person in [@olga, @ann] { expect titles(person, query) == ["Mice"] }
-  for person in [@bo, @rae] { expect titles(person, query).is_empty() }
+  for person in [@olga, @ann] { expect titles(person, "/projects", query) == ["Mice"] }
+  for person in [@bo, @rae] { expect titles(person, "/projects", query).is_empty() }
   expect @rae.get("{@mice}/history").status() == 404
   expect @rae.get(url_of(@mice, "A")).status() == 404
 }
@@ -120,7 +105,7 @@ fn Cast.drop_objection(self) {
 fn Cast.need_board_again(self) {
   flagged = set_flags(@ann, @mice, ["animals"])
   expect flagged.text_at("status") == "in_review" and flagged.json_at("dropped_objections") == "[]"
-  expect history(@rae, @mice).items.size == 10
+  expect count_entries(@rae, @mice) == 10
   expect decide(@rae, @mice, "animal_care", "approve", "B").status() == 200
   expect set_flags(@ann, @mice, []).json_at("dropped_objections") == "[]"
   expect @olgas_mails() == 1
@@ -133,7 +118,7 @@ fn Cast.withdraw_after_objections(self, mould: Str) {
   _ = set_flags(@ann, mould, ["animals", "chemicals", "microbes"])
   wait(5s)
   expect count_mails(quiet) == 0
-  expect history(@ann, mould).items[2].kind == "flags_changed"
+  expect history(@ann, mould)[2].kind == "flags_changed"
 
   _ = decide(@rae, mould, "animal_care", "send_back", "A")
   _ = decide(@sue, mould, "scientific_review", "send_back", "A")
@@ -144,15 +129,17 @@ fn Cast.withdraw_after_objections(self, mould: Str) {
     expect shown.json_at("hazards") == `["animals","chemicals","microbes"]`
     expect shown.json_at("required_boards") == "[]" and shown.json_at("reviews") == "[]"
     expect shown.json_at("dropped_objections") == `["animal_care","scientific_review"]`
-    expect history(person, mould).items.size == 6
+    expect count_entries(person, mould) == 6
     expect person.get(url_of(mould, "A")).body == pdf("A")
   }
 
   expect @olgas_mails() == 2
   expect @olga_was_told(["Mould", "animal-care board", "scientific review committee"])
   for person in [@rae, @sue] { expect person.get(mould).status() == 404 }
-  expect titles(@olga, "") == ["Mice", "Beans"]
-  for query in ["status=withdrawn", "dropped=true"] { expect titles(@olga, query) == ["Mould"] }
+  expect titles(@olga, "/projects") == ["Mice", "Beans"]
+  for query in ["status=withdrawn", "dropped=true"] {
+    expect titles(@olga, "/projects", query) == ["Mould"]
+  }
 }
 
 fn Cast.keep_everything(self, mould: Str) {
@@ -170,7 +157,7 @@ fn Cast.keep_everything(self, mould: Str) {
     kill()
     start([])
     expect [mould, @mice].map(path => @ann.get("{path}/history").body) == entries
-    expect history(@ann, mould).items.size == 6 and history(@ann, @mice).items.size == 12
+    expect count_entries(@ann, mould) == 6 and count_entries(@ann, @mice) == 12
     expect @ann.get(url_of(mould, "A")).body == pdf("A")
     for file in ["A", "B"] { expect @ann.get(url_of(@mice, file)).body == pdf(file) }
   }

@@ -2,8 +2,8 @@
 import tasks
 import server/scenarios { checkpoint, count_files_containing, send_sigterm, start, wait }
 import ./helpers {
-  Damage, count_mails, damage, decide, join, mails_to, new_project, pdf, reviewer, upload, url_of,
-  with_server,
+  Damage, count_entries, count_mails, damage, decide, join, mails_to, new_project, pdf, reviewer,
+  upload, url_of, with_server,
 }
 
 with scenarios
@@ -31,7 +31,7 @@ test "sending the current file again mends its stored copy, and isn't a revision
     start([])
     expect rae.get(url_of(path, "A")).body == pdf("A")
     expect ann.get(path).body == approved.body and approved.text_at("status") == "cleared"
-    expect ann.get("{path}/history").int_at("items.size") == 3
+    expect count_entries(ann, path) == 3
     wait(5m)
     expect count_mails(since) == 0
     expect count_files_containing("%PDF") == 1
@@ -47,7 +47,7 @@ test "going back to an earlier file whose copy was lost is a revision, and both 
 
     since = checkpoint()
     expect upload(ann, path, "A").text_at("status") == "in_review"
-    expect ann.get("{path}/history").int_at("items.size") == 4
+    expect count_entries(ann, path) == 4
     wait(5s)
     for name in ["ann", "rae", "rob"] { expect mails_to(name, since).size == 1 }
 

@@ -1,8 +1,8 @@
 import tasks
 import server/scenarios { OpenStream, Reply, TestClient, wait }
 import ./helpers {
-  decide, hash_of, id_of, join, new_project, organizer, reviewer, seat, set_disabled, set_flags,
-  unseat, upload, with_server,
+  Listed, decide, hash_of, id_of, join, new_project, organizer, read_all, reviewer, seat,
+  set_disabled, set_flags, unseat, upload, with_server,
 }
 
 with scenarios
@@ -114,13 +114,7 @@ test "an approval that races a send-back never erases it" {
 
 // Returns the paths of the projects in the animal-care board's queue, read one to a page.
 fn queue(person: TestClient) -> List<Text> {
-  var paths = List<Text>(), from = ""
-  loop {
-    page = person.get("/boards/animal_care/queue?limit=1&from={from}")
-    if page.int_at("items.size") == 1 { paths.push("/projects/{page.text_at("items.0.id")}") }
-    if page.json_at("next") == "null" { return paths }
-    from = page.text_at("next")
-  }
+  read_all<Listed>(person, "/boards/animal_care/queue", "limit=1").map(project => project.path())
 }
 
 test "a queue has the files that wait for its board, starting with the oldest" {

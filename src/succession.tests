@@ -2,14 +2,12 @@
 import json { Json }
 import server/scenarios { Reply, TestClient, checkpoint, kill, start, wait }
 import ./helpers {
-  count_mails, decide, hand_over, hash_of, id_of, join, mails_to, new_project, organizer, pdf,
-  register, reviewer, set_disabled, upload, url_of, with_server,
+  count_entries, count_mails, decide, hand_over, hash_of, id_of, join, mails_to, new_project,
+  organizer, pdf, register, reviewer, set_disabled, titles, upload, url_of, with_server,
 }
 
 with scenarios
 
-data Titled is Json { title: Text }
-data Listed is Json { items: List<Titled> }
 data Moved is Json { moved: List<Text> }
 
 // `ids` are by name, since someone who's disabled can't log in to give theirs. `mice` is that
@@ -34,18 +32,12 @@ fn Cast.has(self, teacher: Str, path: Str, status: Str) -> Bool {
   shown.text_at("teacher_id") == @id(teacher) and shown.text_at("status") == status
 }
 
-fn Cast.count_entries(self, path: Str) -> Int { @olga.get("{path}/history").int_at("items.size") }
-
 // Returns Bo's four projects and their histories, as he's sent them.
 fn Cast.all_of_bos(self) -> List<Text> {
   list = @bo.get("/projects")
   expect list.int_at("items.size") == 4
   [list.body]
     + List.filled_by(4, i => @bo.get("/projects/{list.text_at("items.{i}.id")}/history").body)
-}
-
-fn titles(list: Reply) -> List<Text> {
-  json.decode<Listed>(list.body).items.map(item => item.title)
 }
 
 fn moved_paths(reply: Reply) -> List<Text> {
@@ -66,8 +58,8 @@ fn Cast.hand_anns_to_bo(self) {
   since = checkpoint()
   expect moved_paths(@hand("ann", "bo")) == [@mice, fish]
   expect @has("bo", @mice, "cleared") and @has("bo", fish, "in_review")
-  expect titles(@bo.get("/projects")) == ["Mice", "Beans", "Fish", "Ants"]
-  expect titles(@rae.get("/boards/animal_care/queue")) == ["Fish", "Ants"]
+  expect titles(@bo, "/projects") == ["Mice", "Beans", "Fish", "Ants"]
+  expect titles(@rae, "/boards/animal_care/queue") == ["Fish", "Ants"]
   expect @bo.get("{@mice}/history?limit=3").json_at("items") == first_three
   wait(5s)
   expect count_mails(since) == 0
@@ -89,14 +81,14 @@ fn Cast.leave_ann_nothing(self) {
     ]
   expect entries.json_at("items.3.hazards") == `["animals"]`
 
-  expect titles(@ann.get("/projects")).is_empty()
+  expect titles(@ann, "/projects").is_empty()
   for path in [@mice, "{@mice}/history", url_of(@mice, "A")] {
     expect @ann.get(path).status() == 404
   }
 
   expect upload(@ann, @mice, "B").status() == 404
   expect moved_paths(@hand("ann", "bo")).is_empty()
-  expect @count_entries(@mice) == 4
+  expect count_entries(@olga, @mice) == 4
 }
 
 fn Cast.revise_as_bo(self) {
@@ -107,7 +99,7 @@ fn Cast.revise_as_bo(self) {
 
   kill()
   start([])
-  expect @has("bo", @mice, "in_review") and @count_entries(@mice) == 5
+  expect @has("bo", @mice, "in_review") and count_entries(@olga, @mice) == 5
   for file in ["A", "B"] { expect @bo.get(url_of(@mice, file)).body == pdf(file) }
 }
 
