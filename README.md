@@ -186,7 +186,7 @@ with the hash in its address. The rest is tested on the real server in a simulat
 PDF-only uploads, downloads, live events, mail, accounts, races between reviewers, uploads and
 handovers, and crashes.
 
-- Generated histories have three projects, changing seats, handovers, withdrawals, restarts and
+- Generated runs have three projects, changing seats, handovers, withdrawals, restarts and
   damaged files. After each step, earlier writes are repeated, and everyone's lists, queues,
   histories, downloads, live events and number of mails are compared with a plain model. Each file
   has to be on the disk once.

@@ -1,4 +1,4 @@
-// Generated histories of a whole fair, through the real routes. After each step, what everyone is
+// Generated runs of a whole fair, through the real routes. After each step, what everyone is
 // shown, mailed and told live is compared with src/model.tests.
 import json { Json }
 import server/scenarios { OpenStream, Reply, TestClient, checkpoint, kill, start, wait }
@@ -6,7 +6,7 @@ import ./helpers {
   Damage, address_of, damage, decide, hand_over, hash_of, id_of, join, mails_to, organizer, pdf,
   read_all, register, seat, set_flags, stored_copies, unseat, upload, with_server,
 }
-import ./model { Edit, Entry, Fair, Flag, Line, Panel, Person, Plan, Vote }
+import ./model { Edit, Project, Fair, Flag, Entry, Panel, Person, Plan, Vote }
 
 with scenarios
 
@@ -25,7 +25,7 @@ data Shown is Json {
   dropped_objections: List<Text>,
 }
 
-data ShownLine is Json {
+data ShownEntry is Json {
   number: Int,
   by_id: Text,
   by: Text,
@@ -43,16 +43,16 @@ fn names_of(flags: Set<Flag>) -> List<Text> {
   Flag.all.filter(flag => flags.has(flag)).map(flag => Text(flag.name))
 }
 
-fn shown(entry: Entry) -> Shown {
+fn shown(project: Project) -> Shown {
   Shown {
-    id: entry.id,
-    hazards: names_of(entry.flags),
-    required_boards: entry.required().map(panel => Text(panel.name)),
-    protocol: entry.plan.map(plan => ShownFile { sha256: hash_of(plan.name) }),
-    status: entry.status(),
-    reviews: entry.required()
-      .map(panel => ShownReview { board: panel.name, standing: entry.standing(panel) }),
-    dropped_objections: entry.dropped().map(panel => Text(panel.name)),
+    id: project.id,
+    hazards: names_of(project.flags),
+    required_boards: project.required().map(panel => Text(panel.name)),
+    protocol: project.plan.map(plan => ShownFile { sha256: hash_of(plan.name) }),
+    status: project.status(),
+    reviews: project.required()
+      .map(panel => ShownReview { board: panel.name, standing: project.standing(panel) }),
+    dropped_objections: project.dropped().map(panel => Text(panel.name)),
   }
 }
 
@@ -63,7 +63,7 @@ fn read_list<T: Json + Copy + Owned>(client: TestClient, list: Str, filter: Str 
 
 // ## Taking a step on the server and in the model
 
-// A history has three projects at a time. A slot keeps its project's id after it's withdrawn.
+// A run has three projects at a time. A slot keeps its project's id after it's withdrawn.
 // `teacher` is who registers it.
 table Slot | teacher: Person {
   first    | :ann
@@ -108,9 +108,9 @@ fn Run.client(self, person: Person) -> TestClient { @clients[Int(person)] }
 fn Run.register(edit self, slot: Slot, flags: Set<Flag>) {
   id = register(@client(slot.teacher), flags.map(flag => flag.name)).text_at("id")
   @project_ids[Int(slot)] = id
-  var entry = Entry { id, teacher: slot.teacher, flags }
-  entry.note(slot.teacher, "registered")
-  @fair.entries.push(entry)
+  var project = Project { id, teacher: slot.teacher, flags }
+  project.note(slot.teacher, "registered")
+  @fair.projects.push(project)
 }
 
 fn Run.send(self, by: Person, id: Str, write: Write, key: Str) -> Reply {
@@ -127,7 +127,7 @@ fn Run.write(edit self, by: Person, id: Str, write: Write) {
   key = "after-{@fair.changes}"
   reply = @send(by, id, write, key)
   status = match write {
-    :project_edit(change) => @fair.edit_entry(by, id, change)
+    :project_edit(change) => @fair.edit_project(by, id, change)
     :decision(panel, vote, plan) => @fair.decide(by, id, panel, vote, plan)
   }
 
@@ -220,11 +220,11 @@ fn Run.act(edit self, slot: Slot, action: Action) {
 
 fn Run.check_lists(self) {
   for person in Person.all {
-    visible = @fair.entries.filter(entry => @fair.can_see(person, entry))
+    visible = @fair.projects.filter(project => @fair.can_see(person, project))
     expect read_list<Shown>(@client(person), "/projects")
-      == visible.filter(entry => not entry.is_withdrawn).map(shown)
+      == visible.filter(project => not project.is_withdrawn).map(shown)
     expect read_list<Shown>(@client(person), "/projects", "dropped=true")
-      == visible.filter(entry => not entry.dropped().is_empty()).map(shown)
+      == visible.filter(project => not project.dropped().is_empty()).map(shown)
   }
 
   for panel in Panel.all {
@@ -240,37 +240,37 @@ fn Run.check_project(self, id: Str) {
   found = @fair.find(id)
   for person in Person.all {
     reply = @client(person).get("/projects/{id}")
-    if found is some(entry) and @fair.can_see(person, entry) {
-      expect json.decode<Shown>(reply.body) == shown(entry)
-      expect reply.text_at("teacher_id") == @person_ids[Int(entry.teacher)]
+    if found is some(project) and @fair.can_see(person, project) {
+      expect json.decode<Shown>(reply.body) == shown(project)
+      expect reply.text_at("teacher_id") == @person_ids[Int(project.teacher)]
     } else {
       expect reply.status() == 404
     }
   }
 
   status = found?.status() else "cleared"
-  alike = @fair.entries.filter(entry => entry.status() == status)
+  alike = @fair.projects.filter(project => project.status() == status)
   for filter in ["status={status}", "status={status}&dropped=false"] {
     expect read_list<Shown>(@client(:olga), "/projects", filter) == alike.map(shown)
   }
 
   expect read_list<Shown>(@client(:olga), "/projects", "status={status}&dropped=true")
-    == alike.filter(entry => not entry.dropped().is_empty()).map(shown)
+    == alike.filter(project => not project.dropped().is_empty()).map(shown)
 }
 
-fn Run.shown_line(self, number: Int, line: Line) -> ShownLine {
-  ShownLine {
+fn Run.shown_entry(self, number: Int, entry: Entry) -> ShownEntry {
+  ShownEntry {
     number,
-    by_id: @person_ids[Int(line.by)],
-    by: address_of(line.by.name),
-    kind: line.kind,
-    hazards: names_of(line.flags),
-    sha256: line.plan.map(plan => hash_of(plan.name)),
-    status: line.status,
-    board: line.decided.map(((panel, _)) => Text(panel.name)),
-    verdict: line.decided.map(((_, vote)) => Text(vote.name)),
-    from_id: line.handed.map(((from, _)) => @person_ids[Int(from)]),
-    to_id: line.handed.map(((_, to)) => @person_ids[Int(to)]),
+    by_id: @person_ids[Int(entry.by)],
+    by: address_of(entry.by.name),
+    kind: entry.kind,
+    hazards: names_of(entry.flags),
+    sha256: entry.plan.map(plan => hash_of(plan.name)),
+    status: entry.status,
+    board: entry.decided.map(((panel, _)) => Text(panel.name)),
+    verdict: entry.decided.map(((_, vote)) => Text(vote.name)),
+    from_id: entry.handed.map(((from, _)) => @person_ids[Int(from)]),
+    to_id: entry.handed.map(((_, to)) => @person_ids[Int(to)]),
   }
 }
 
@@ -278,9 +278,9 @@ fn Run.shown_line(self, number: Int, line: Line) -> ShownLine {
 fn Run.check_history(self, id: Str) {
   (found, path) = (@fair.find(id), "/projects/{id}/history")
   for person in Person.all {
-    if found is some(entry) and @fair.can_see(person, entry) {
-      expect read_list<ShownLine>(@client(person), path)
-        == List.filled_by(entry.history.size, i => @shown_line(i + 1, entry.history[i]))
+    if found is some(project) and @fair.can_see(person, project) {
+      expect read_list<ShownEntry>(@client(person), path)
+        == List.filled_by(project.history.size, i => @shown_entry(i + 1, project.history[i]))
     } else {
       expect @client(person).get(path).status() == 404
     }
@@ -293,8 +293,8 @@ fn Run.check_files(self, id: Str) {
   for person in Person.all {
     for plan in Plan.all {
       reply = @client(person).get("/projects/{id}/protocol/{hash_of(plan.name)}")
-      if found is some(entry) and @fair.can_see(person, entry) and entry.plans.has(plan) {
-        if @fair.damaged.has((entry.id, plan)) {
+      if found is some(project) and @fair.can_see(person, project) and project.plans.has(plan) {
+        if @fair.damaged.has((project.id, plan)) {
           expect reply.status() == 503
         } else {
           expect reply.body == pdf(plan.name)
@@ -309,8 +309,8 @@ fn Run.check_files(self, id: Str) {
 // Each project's file is on the disk once, so it counts once toward a quota.
 fn Run.check_copies(self) {
   for plan in Plan.all {
-    expect stored_copies(plan.name).size == @fair.entries.count(
-      entry => entry.plans.has(plan) and not @fair.damaged.has((entry.id, plan))
+    expect stored_copies(plan.name).size == @fair.projects.count(
+      project => project.plans.has(plan) and not @fair.damaged.has((project.id, plan))
     )
   }
 }
@@ -320,7 +320,7 @@ fn Run.check_copies(self) {
 fn Run.check_repeats(self) {
   for (by, id), first in @saved {
     reply = @send(by, id, first.write, first.key)
-    if @fair.find(id) is some(entry) and @fair.can_see(by, entry) {
+    if @fair.find(id) is some(project) and @fair.can_see(by, project) {
       expect reply.status() == first.status and reply.body == first.body
     } else {
       expect reply.status() == 404
@@ -335,7 +335,7 @@ fn Run.step(edit self, slot: Slot, action: Action) {
   @check_repeats()
   wait(1s)
 
-  mailed = @fair.entries.flat_map(entry => @fair.mailed_since(earlier, entry.id))
+  mailed = @fair.projects.flat_map(project => @fair.mailed_since(earlier, project.id))
   for person in Person.all {
     expect mails_to(person.name, since).size == mailed.count(recipient => recipient == person)
   }
@@ -349,8 +349,9 @@ fn Run.step(edit self, slot: Slot, action: Action) {
   @check_copies()
 
   // A handover may also move other slots' projects.
-  others = @fair.entries.filter(entry => entry.id != id and earlier.find(entry.id) != entry)
-  for changed_id in [id] + others.map(entry => entry.id) {
+  others =
+    @fair.projects.filter(project => project.id != id and earlier.find(project.id) != project)
+  for changed_id in [id] + others.map(project => project.id) {
     @check_project(changed_id)
     @check_history(changed_id)
     @check_files(changed_id)
