@@ -2,7 +2,7 @@
 import server/scenarios { checkpoint, wait }
 import ./helpers {
   count_entries, decide, hand_over, hash_of, id_of, join, mails_to, new_project, organizer, pdf,
-  reviewer, upload, with_server,
+  reviewer, upload, url_of, with_server,
 }
 
 with scenarios
@@ -26,7 +26,7 @@ test "whatever fails, a revision is saved whole, with its revocation, entry and 
     expect saved.text_at("status") == if is_revised { "in_review" } else { "cleared" }
     expect ann.get(saved.text_at("protocol.url")).body
       == pdf(if is_revised { "two" } else { "one" })
-    expect ann.get("{path}/protocol/{hash_of("one")}").body == pdf("one")
+    expect ann.get(url_of(path, "one")).body == pdf("one")
     expect count_entries(ann, path) == if is_revised { 4 } else { 3 }
     expect rae.get("/boards/animal_care/queue").int_at("items.size")
       == if is_revised { 1 } else { 0 }

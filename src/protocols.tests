@@ -1,5 +1,5 @@
 import server/scenarios { count_files_containing, wait }
-import ./helpers { hash_of, join, new_project, organizer, pdf, with_server }
+import ./helpers { hash_of, join, new_project, organizer, pdf, url_of, with_server }
 
 with scenarios
 
@@ -34,19 +34,20 @@ test "going back and forth between two files keeps one copy of each" {
     wait(5m)
     for text in ["first plan", "second plan"] {
       expect count_files_containing(text) == 1
-      expect ann.get("{path}/protocol/{hash_of(text)}").body == pdf(text)
+      expect ann.get(url_of(path, text)).body == pdf(text)
     }
   })
 }
 
 test "a project serves no other project's files, even if they have the same teacher" {
   with_server(() => {
-    ann = join("ann")
+    (olga, ann, bo) = (organizer(), join("ann"), join("bo"))
     (mice, fish) = (new_project(ann, []), new_project(ann, []))
+    _ = helpers.upload(bo, new_project(bo, []), "beans")
     _ = helpers.upload(ann, mice, "mice")
     for text in ["earlier", "current"] { _ = helpers.upload(ann, fish, text) }
-    for text in ["earlier", "current", "never sent"] {
-      expect ann.get("{mice}/protocol/{hash_of(text)}").status() == 404
+    for text in ["earlier", "current", "beans", "never sent"] {
+      for person in [ann, olga] { expect person.get(url_of(mice, text)).status() == 404 }
     }
   })
 }
