@@ -2,11 +2,22 @@ import json
 import tasks
 import server/scenarios { Reply, TestClient, anonymous, checkpoint, kill, move_clock, start, wait }
 import ./helpers {
-  count_entries, decide, hash_of, id_of, join, mails_to, new_project, organizer, pdf, register,
-  reviewer, seat, send_invitation, set_flags, upload, url_of, with_server,
+  Listed, count_entries, count_mails, decide, hash_of, id_of, join, mails_to, new_project,
+  organizer, pdf, read_all, register, reviewer, seat, send_invitation, set_disabled, set_flags,
+  titles, upload, url_of, with_server,
 }
 
 with scenarios
+
+fn moved_paths(reply: Reply) -> List<Text> {
+  expect reply.status() == 200
+  json.decode<Moved>(reply.body).moved.map(id => "/projects/{id}")
+}
+
+fn teacher_and_status(person: TestClient, path: Str) -> (Text, Text) {
+  shown = person.get(path)
+  (shown.text_at("teacher_id"), shown.text_at("status"))
+}
 
 test "a handover changes only a project's teacher, and its entry names both" {
   with_server(() => {
@@ -38,6 +49,60 @@ test "a handover changes only a project's teacher, and its entry names both" {
   })
 }
 
+test "moved projects keep their places and entries, and mail nobody unless they're sent back" {
+  with_server(() => {
+    (olga, ann, bo, rae) = (organizer(), join("ann"), join("bo"), reviewer("rae", "animal_care"))
+    (ann_id, bo_id) = (id_of(ann), id_of(bo))
+    mice = new_project(ann, ["animals"], title: "Mice")
+    _ = upload(ann, mice, "A")
+    _ = decide(rae, mice, "animal_care", "approve", "A")
+    _ = new_project(bo, [], title: "Beans")
+    fish = new_project(ann, ["animals"], title: "Fish")
+    _ = upload(ann, fish, "A")
+    _ = upload(bo, new_project(bo, ["animals"], title: "Ants"), "A")
+    first_three = ann.get("{mice}/history").json_at("items")
+    wait(5s)
+
+    since = checkpoint()
+    expect moved_paths(helpers.hand_over(olga, ann_id, bo_id)) == [mice, fish]
+    expect teacher_and_status(olga, mice) == (bo_id, "cleared")
+    expect teacher_and_status(olga, fish) == (bo_id, "in_review")
+    expect titles(bo, "/projects") == ["Mice", "Beans", "Fish", "Ants"]
+    expect titles(rae, "/boards/animal_care/queue") == ["Fish", "Ants"]
+    expect bo.get("{mice}/history?limit=3").json_at("items") == first_three
+    wait(5s)
+    expect count_mails(since) == 0
+  })
+}
+
+test "the new teacher carries on with a project, and the old one has nothing more to do with it" {
+  with_server(() => {
+    (olga, ann, bo) = (organizer(), join("ann"), join("bo"))
+    (rae, _) = (reviewer("rae", "animal_care"), reviewer("rob", "animal_care"))
+    (ann_id, bo_id, mice) = (id_of(ann), id_of(bo), new_project(ann, ["animals"]))
+    _ = upload(ann, mice, "A")
+    _ = decide(rae, mice, "animal_care", "approve", "A")
+    _ = helpers.hand_over(olga, ann_id, bo_id)
+
+    expect titles(ann, "/projects").is_empty()
+    for path in [mice, "{mice}/history", url_of(mice, "A")] { expect ann.get(path).status() == 404 }
+    expect upload(ann, mice, "B").status() == 404
+    expect moved_paths(helpers.hand_over(olga, ann_id, bo_id)).is_empty()
+    expect count_entries(olga, mice) == 4
+    wait(5s)
+
+    since = checkpoint()
+    expect upload(bo, mice, "B").text_at("status") == "in_review"
+    wait(5s)
+    expect ["bo", "rae", "rob", "ann"].map(name => mails_to(name, since).size) == [1, 1, 1, 0]
+
+    kill()
+    start([])
+    expect teacher_and_status(olga, mice) == (bo_id, "in_review") and count_entries(olga, mice) == 5
+    for file in ["A", "B"] { expect bo.get(url_of(mice, file)).body == pdf(file) }
+  })
+}
+
 test "a withdrawn project stays with its teacher, and gains no entry" {
   with_server(() => {
     (olga, ann, bo) = (organizer(), join("ann"), join("bo"))
@@ -45,7 +110,7 @@ test "a withdrawn project stays with its teacher, and gains no entry" {
     _ = ann.delete(gone)
     before = [ann.get(gone).body, ann.get("{gone}/history").body]
     reply = helpers.hand_over(olga, id_of(ann), id_of(bo))
-    expect reply.int_at("moved.size") == 1 and "/projects/{reply.text_at("moved.0")}" == kept
+    expect moved_paths(reply) == [kept]
     expect [ann.get(gone).body, ann.get("{gone}/history").body] == before
     expect bo.get(gone).status() == 404
   })
@@ -66,6 +131,44 @@ test "a handover is refused first for its caller, then for its path, and then fo
     for to_id in ["", "ann@example.com", ann_id, "x".repeat(60_000)] {
       expect helpers.hand_over(olga, ann_id, to_id).text_at("error") == "bad_teacher"
     }
+  })
+}
+
+// Returns a teacher's list of projects and their histories, as she's sent them.
+fn everything_of(teacher: TestClient) -> List<Text> {
+  projects = read_all<Listed>(teacher, "/projects")
+  [teacher.get("/projects").body]
+    + projects.map(project => teacher.get("{project.path()}/history").body)
+}
+
+test "a refused handover changes nothing, and a smaller one may still fit" {
+  set_time_limit(120s)
+  with_server(() => {
+    (olga, ann, bo, cy) = (organizer(), join("ann"), join("bo"), join("cy"))
+    rae = reviewer("rae", "animal_care")
+    (ann_id, bo_id, cy_id) = (id_of(ann), id_of(bo), id_of(cy))
+    for _ in 0..4 { _ = upload(ann, new_project(ann, ["animals"]), "A") }
+    for _ in 0..999 { expect register(bo, []).status() == 201 }
+    frogs = new_project(cy, ["animals"])
+    _ = upload(cy, frogs, "A")
+    _ = decide(rae, frogs, "animal_care", "send_back", "A")
+    _ = set_disabled(olga, cy_id, true)
+    before = everything_of(ann)
+    expect before.size == 1 + 4
+
+    expect helpers.hand_over(ann, ann_id, id_of(rae)).status() == 403
+    expect helpers.hand_over(olga, "nobody", ann_id).status() == 404
+    for to_id in ["nobody", cy_id, ann_id] {
+      refused = helpers.hand_over(olga, ann_id, to_id)
+      expect refused.status() == 400 and refused.text_at("error") == "bad_teacher"
+    }
+
+    expect helpers.hand_over(olga, ann_id, bo_id).status() == 409
+    expect everything_of(ann) == before
+
+    expect moved_paths(helpers.hand_over(olga, cy_id, bo_id)) == [frogs]
+    expect teacher_and_status(olga, frogs) == (bo_id, "sent_back")
+    expect register(bo, []).status() == 409
   })
 }
 
@@ -100,6 +203,23 @@ test "a new teacher's own send-back stands until she revises the file" {
 
 fn is_own_project(reply: Reply) -> Bool {
   reply.status() == 403 and reply.text_at("error") == "own_project"
+}
+
+test "a reviewer's approval still counts once she's handed the project, but she decides no more" {
+  with_server(() => {
+    (olga, ann) = (organizer(), join("ann"))
+    (rae, rob) = (reviewer("rae", "animal_care"), reviewer("rob", "animal_care"))
+    (ann_id, rae_id, frogs) = (id_of(ann), id_of(rae), new_project(ann, ["animals"]))
+    _ = upload(ann, frogs, "A")
+    _ = decide(rae, frogs, "animal_care", "approve", "A")
+    expect set_disabled(olga, ann_id, true).status() == 200
+    expect moved_paths(helpers.hand_over(olga, ann_id, rae_id)) == [frogs]
+    expect teacher_and_status(olga, frogs) == (rae_id, "cleared")
+
+    expect is_own_project(decide(rae, frogs, "animal_care", "send_back", "A"))
+    expect decide(rob, frogs, "animal_care", "send_back", "A").status() == 200
+    expect teacher_and_status(olga, frogs) == (rae_id, "sent_back")
+  })
 }
 
 test "none of a project's old teachers decides on it, whichever file is current" {
