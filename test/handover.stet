@@ -3,41 +3,26 @@
 // mailed.
 import exec
 import io
-import json { Json }
 import settings
 import tasks
 import web
-import ./built { hand_over, invite, join, log_in, start, upload }
+import ./built {
+  Project, decide, hand_over, history, invite, join, largest_registration, log_in, most_projects,
+  project_of, seat, start, upload,
+}
 
-data Protocol is Json { sha256: Text }
-data Project is Json { id: Text, teacher_id: Text, status: Text, protocol: Protocol? }
-data Entry is Json { kind: Text }
-data History is Json { items: List<Entry> }
-
-const most_projects = 1_000
 const boards: List<Text> = ["human_subjects", "animal_care", "scientific_review"]
 
 fn add_largest_project(teacher: web.Client, reviewer: web.Client) -> Text {
-  name = "🐁".repeat(200)
-  new = json.object()
-    .put("title", name)
-    .put("student", name)
-    .put("hazards", ["people", "animals", "microbes"])
-  id = teacher.post_json<Project>("/projects", new.finish()).id
+  new = largest_registration(["people", "animals", "microbes"])
+  id = teacher.post_json<Project>("/projects", new).id
   if upload(teacher, id, "%PDF-1.7\n") != 200 { panic("a protocol was refused") }
 
-  sha256 =
-    teacher.get_json<Project>("/projects/{id}").protocol?.sha256 else panic("it has no protocol")
-  send_back = json.object()
-    .put("verdict", "send_back")
-    .put("sha256", sha256)
-    .put("comment", "🐁".repeat(4_000))
-    .finish()
+  (project, comment) = (project_of(teacher, id), "🐁".repeat(4_000))
   for board in boards {
-    _ = reviewer.request("/projects/{id}/decisions/{board}", web.Request {
-      method: "PUT",
-      body: :json(send_back),
-    })
+    if decide(reviewer, project, board, "send_back", comment) != (200, none) {
+      panic("a send-back was refused")
+    }
   }
 
   id
@@ -59,9 +44,7 @@ fn main() {
   olga = log_in(url, "olga@example.com")
   (ann_id, ann) = join(url, olga, "ann@example.com")
   (rae_id, rae) = join(url, olga, "rae@example.com")
-  for board in boards {
-    _ = olga.request("/boards/{board}/reviewers/{rae_id}", web.Request { method: "PUT" })
-  }
+  for board in boards { seat(olga, board, rae_id) }
 
   var ids = List<Text>()
   for _ in 0..most_projects { ids.push(add_largest_project(ann, rae)) }
@@ -72,12 +55,12 @@ fn main() {
   _ = exec.stop(server, :kill, 0s)
   server = start()
   for id in ids {
-    project = olga.get_json<Project>("/projects/{id}")
+    project = project_of(olga, id)
     if project.teacher_id != bo_id or project.status != "sent_back" {
       panic("a project isn't as it was handed over")
     }
 
-    entries = olga.get_json<History>("/projects/{id}/history").items
+    entries = history(olga, id)
     if entries.size != 6 or entries[5].kind != "handed_over" { panic("a handover's entry is lost") }
   }
 

@@ -1,50 +1,16 @@
 // Runs the largest inputs through the built server, with real sockets and files.
 import exec
-import json { Json }
 import settings
 import unix
 import web
-import ./built { join, log_in, start, upload }
+import ./built {
+  Project, decide, download, history, join, largest_protocol, largest_registration, log_in,
+  most_projects, project_of, read_all, seat, start, upload,
+}
 
-data Protocol is Json { sha256: Text }
-data Project is Json { id: Text, status: Text, protocol: Protocol? }
-data Page is Json { items: List<Project>, next: Text? }
-data Entry is Json { number: Int }
-data History is Json { items: List<Entry>, next: Text? }
-
-const largest_protocol = 25 << 20
-const most_projects = 1_000
 const most_changes = 3_000
 
-fn seat_reviewer(url: Url, olga: web.Client) -> web.Client {
-  (id, rae) = join(url, olga, "rae@example.com")
-  _ = olga.request("/boards/animal_care/reviewers/{id}", web.Request { method: "PUT" })
-  rae
-}
-
 fn pdf(size: Int) -> Text { "%PDF-1.7\n".pad_end(size) }
-
-fn count_queue(reviewer: web.Client) -> Int {
-  var count = 0, from = ""
-  loop {
-    page = reviewer.get_json<Page>("/boards/animal_care/queue?limit=200&from={from}")
-    count += page.items.size
-    from = page.next else return count
-  }
-}
-
-fn count_entries(person: web.Client, id: Str) -> Int {
-  var count = 0, from = ""
-  loop {
-    page = person.get_json<History>("/projects/{id}/history?limit=200&from={from}")
-    for entry in page.items {
-      count += 1
-      if entry.number != count { panic("a history is out of order") }
-    }
-
-    from = page.next else return count
-  }
-}
 
 fn check_changes_are_used_up(teacher: web.Client, id: Str) {
   request = web.Request { method: "PUT", body: :json(`{"hazards":["people"]}`) }
@@ -57,10 +23,10 @@ fn main() {
   url = settings.url("URL") else panic("URL isn't set")
   var server = start()
   olga = log_in(url, "olga@example.com")
-  rae = seat_reviewer(url, olga)
+  (rae_id, rae) = join(url, olga, "rae@example.com")
+  seat(olga, "animal_care", rae_id)
 
-  name = "🐁".repeat(200)
-  new = json.object().put("title", name).put("student", name).put("hazards", ["animals"]).finish()
+  new = largest_registration(["animals"])
   var ids = List<Text>()
   for _ in 0..most_projects {
     added = olga.post_json<Project>("/projects", new).id
@@ -72,7 +38,8 @@ fn main() {
     panic("a project over the quota wasn't refused")
   }
 
-  if count_queue(rae) != most_projects { panic("the queue isn't whole") }
+  queue = read_all<Project>(rae, "/boards/animal_care/queue")
+  if queue.size != most_projects { panic("the queue isn't whole") }
 
   // On the busiest day that's allowed, a teacher also revises every one of them.
   id = ids.pop() else panic("there are no projects")
@@ -87,33 +54,27 @@ fn main() {
   check_changes_are_used_up(olga, id)
   if upload(olga, id, largest) != 200 { panic("sending the same file again counted as a change") }
 
-  sha256 =
-    olga.get_json<Project>("/projects/{id}").protocol?.sha256 else panic("it has no protocol")
-  approval = json.object()
-    .put("verdict", "approve")
-    .put("sha256", sha256)
-    .put("comment", "🐁".repeat(4_000))
-    .finish()
-
   // A reviewer's busiest day makes the longest and largest history.
+  (project, comment) = (project_of(olga, id), "🐁".repeat(4_000))
   for _ in 0..most_changes {
-    _ = rae.request("/projects/{id}/decisions/animal_care", web.Request {
-      method: "PUT",
-      body: :json(approval),
-    })
+    if decide(rae, project, "animal_care", "approve", comment) != (200, none) {
+      panic("an approval was refused")
+    }
   }
 
   // The approval, its file and its history are really on the disk.
   _ = exec.stop(server, :kill, 0s)
   server = start()
   check_changes_are_used_up(olga, id)
-  cleared = olga.get_json<Page>("/projects?status=cleared").items
+  cleared = read_all<Project>(olga, "/projects", status: "cleared")
   if cleared.size != 1 or cleared[0].id != id { panic("the approval is lost") }
-  if count_entries(rae, id) != 3 + most_changes { panic("the history isn't whole") }
 
-  download =
-    rae.request("/projects/{id}/protocol/{sha256}", web.Request { max_body: largest_protocol })
-  if download.body != largest.bytes { panic("the protocol is damaged") }
+  numbers = history(rae, id).map(entry => entry.number)
+  if numbers != List.filled_by(3 + most_changes, i => i + 1) {
+    panic("the history isn't whole and in order")
+  }
+
+  if download(rae, id, project.sha256()) != largest.bytes { panic("the protocol is damaged") }
 
   // On Windows, :term is a kill.
   stopped = exec.stop(server, :term, 10s)
