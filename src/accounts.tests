@@ -54,6 +54,15 @@ test "someone who's disabled is kept out until they're enabled" {
   })
 }
 
+test "asking for a code for an unknown address seems to work, and mails nobody" {
+  with_server(() => {
+    since = checkpoint()
+    expect anonymous().post("/forgot", `{"name":"nobody@example.com"}`).status() == 202
+    wait(20s)
+    expect count_mails(since) == 0
+  })
+}
+
 test "an invitation is either mailed or refused" {
   (name, is_mailed) = each(("a+b", true), ("o'neil", true), ("a%b", false), ("a!b", false))
   with_server(() => {

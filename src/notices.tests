@@ -1,7 +1,7 @@
 import server/scenarios { Checkpoint, checkpoint, power_loss, set_peer, start, wait }
 import ./helpers {
   address_of, count_mails, decide, hand_over, id_of, join, last_mail_to, mails_to, new_project,
-  organizer, register, reviewer, seat, set_disabled, set_flags, unseat, upload, with_server,
+  organizer, pdf, register, reviewer, seat, set_disabled, set_flags, unseat, upload, with_server,
 }
 
 with scenarios
@@ -83,6 +83,40 @@ test "the teacher's mail says what happened, and quotes the reviewer" {
     expect sent.body.lines()
       .join("|")
       .contains("- animal-care board: sent back|  > No water?|  > No food?|")
+  })
+}
+
+// Returns each of this person's mails as the sentence that says what happened.
+fn events_told(name: Str, since: Checkpoint) -> List<Text> {
+  mails_to(name, since).map(mail => {
+    Text(mail.body.lines()[3].cut_text(": ").1 else panic("the event follows its time"))
+  })
+}
+
+test "a first upload and a revision are each called that, and the same file again is neither" {
+  with_server(() => {
+    ann = join("ann")
+    since = checkpoint()
+    mice = new_project(ann, ["animals"], title: "Mice")
+    wait(5s)
+    _ = upload(ann, mice, "A")
+    wait(5s)
+    _ = set_flags(ann, mice, ["animals", "chemicals"])
+    for file in ["B, which is longer", "B, which is longer", "A"] {
+      wait(5s)
+      _ = upload(ann, mice, file)
+    }
+
+    wait(5s)
+    revised = "A revised protocol was uploaded, which revoked any approvals of the older file."
+    expect events_told("ann", since) == [
+      "The project was registered.",
+      "A protocol was uploaded.",
+      "The project's hazard flags were changed.",
+      revised,
+      revised,
+    ]
+    expect ann.get(mice).int_at("protocol.bytes") == pdf("A").size
   })
 }
 
@@ -397,6 +431,60 @@ test "a handover tells the new teacher of a send-back that reached no teacher" {
 
     expect mails_after(() => { expect hand_over(olga, ann_id, bo_id).status() == 200 }).is_empty()
     expect olga.get(ants).text_at("teacher_id") == ann_id
+  })
+}
+
+test "a second send-back mails nobody, and a handover's notice quotes each board's latest" {
+  with_server(() => {
+    (olga, ann, bo) = (organizer(), join("ann"), join("bo"))
+    (rae, _) = (reviewer("rae", "animal_care"), reviewer("rob", "animal_care"))
+    sue = reviewer("sue", "scientific_review")
+    mould = new_project(ann, ["animals", "microbes"], title: "Mould")
+    _ = upload(ann, mould, "A")
+    _ = decide(rae, mould, "animal_care", "send_back", "A", "Cage size?")
+    wait(5s)
+
+    var since = checkpoint()
+    expect decide(rae, mould, "animal_care", "send_back", "A", "No fasting.").status() == 200
+    wait(5s)
+    expect count_mails(since) == 0
+    _ = decide(sue, mould, "scientific_review", "send_back", "A", "Which strain?")
+    wait(5s)
+
+    since = checkpoint()
+    _ = hand_over(olga, id_of(ann), id_of(bo))
+    wait(5s)
+    expect count_mails(since) == 1
+    expect not last_mail_to("bo", since).contains("Cage size?")
+    expect last_lines("bo", since)[3..].join("\n") == """
+      Where it stands now: sent back
+      - human-subjects board: not required
+      - animal-care board: sent back
+        > No fasting.
+      - scientific review committee: sent back
+        > Which strain?
+      """
+  })
+}
+
+test "the notices of two handovers during an outage both go to the last teacher" {
+  with_server(() => {
+    (olga, ann, bo, cy) = (organizer(), join("ann"), join("bo"), join("cy"))
+    (rae, _) = (reviewer("rae", "animal_care"), reviewer("rob", "animal_care"))
+    mice = new_project(ann, ["animals"], title: "Mice")
+    _ = upload(ann, mice, "A")
+    _ = decide(rae, mice, "animal_care", "send_back", "A")
+    wait(5s)
+
+    since = checkpoint()
+    set_peer("smtp", :down)
+    _ = hand_over(olga, id_of(ann), id_of(bo))
+    _ = hand_over(olga, id_of(bo), id_of(cy))
+    wait(1m)
+    set_peer("smtp", :ok)
+    wait(15m)
+    handed = "The project was handed to you."
+    expect events_told("cy", since) == [handed, handed] and count_mails(since) == 2
   })
 }
 

@@ -1,8 +1,10 @@
 // A fair that has been started with several organizers' addresses over time.
+import json { Json }
 import server/scenarios { TestClient, checkpoint, start, wait }
 import ./helpers {
-  decide, id_of, join, log_in, mails_to, new_project, organizer, restart_with, reviewer,
-  set_disabled, set_flags, try_log_in, upload, url_of, with_server,
+  address_of, decide, hand_over, id_of, join, log_in, mails_to, new_project, organizer, read_all,
+  restart_with, reviewer, seat, send_invitation, set_disabled, set_flags, try_log_in, upload,
+  url_of, with_server,
 }
 
 with scenarios
@@ -40,6 +42,31 @@ test "a successor shuts the former organizer out, until she enables her again" {
     expect bo.get("/people").status() == 403
     expect set_disabled(pia, olga_id, true).status() == 403
     expect set_disabled(organizer(), pia_id, true).status() == 403
+  })
+}
+
+data Account is Json { name: Text, is_organizer: Bool, invited: Bool, disabled: Bool }
+
+test "the list of people marks both organizers, and the former one keeps her rights" {
+  with_server(() => {
+    (olga, ann, bo) = (organizer(), join("ann"), join("bo"))
+    (_, rob) = (reviewer("rae", "animal_care"), reviewer("rob", "animal_care"))
+    path = new_project(ann, [])
+    expect send_invitation(olga, "cy").status() == 201
+    expect set_disabled(olga, id_of(bo), true).status() == 200
+
+    restart_with("pia")
+    pia = log_in("pia")
+    people = read_all<Account>(pia, "/people")
+    expect people.filter(it => it.is_organizer).map(it => it.name)
+      == ["olga", "pia"].map(address_of)
+    expect people.filter(it => it.invited).map(it => it.name) == [address_of("cy")]
+    expect people.filter(it => it.disabled).map(it => it.name) == [address_of("bo")]
+    expect set_disabled(pia, "nobody", true).status() == 404
+
+    expect seat(olga, "human_subjects", id_of(rob)).status() == 204
+    expect hand_over(olga, id_of(ann), id_of(rob)).status() == 200
+    expect rob.get(path).text_at("teacher_id") == id_of(rob)
   })
 }
 

@@ -82,6 +82,23 @@ test "projects are listed in pages, oldest first" {
   })
 }
 
+test "a page has 50 items unless it's given a limit, which is from 1 to 200" {
+  with_server(() => {
+    (olga, ann, rae) = (organizer(), join("ann"), reviewer("rae", "animal_care"))
+    paths = List.filled_by(51, _ => new_project(ann, ["animals"]))
+    for path in paths { _ = upload(ann, path, "A") }
+    queue = "/boards/animal_care/queue"
+    expect read_pages<Listed>(ann, "/projects").map(page => page.size) == [50, 1]
+    expect read_pages<Listed>(rae, queue).map(page => page.size) == [50, 1]
+
+    history = "{paths[0]}/history"
+    for (person, path) in [(ann, "/projects"), (rae, queue), (ann, history), (olga, "/people")] {
+      statuses = [0, 1, 200, 201].map(limit => person.get("{path}?limit={limit}").status())
+      expect statuses == [400, 200, 200, 400]
+    }
+  })
+}
+
 test "the organizer lists the projects that are cleared for judging day" {
   with_server(() => {
     (olga, ann) = (organizer(), join("ann"))

@@ -62,6 +62,30 @@ test "a decision is refused unless it's by a required board's reviewer, on the c
   })
 }
 
+fn refusal_in(reply: Reply) -> Text { "{reply.status()} {reply.text_at("error")}" }
+
+test "a decision is refused first for who sent it, then for its board, and then for its file" {
+  with_server(() => {
+    (olga, ann) = (organizer(), join("ann"))
+    (rae, rob) = (reviewer("rae", "animal_care"), reviewer("rob", "animal_care"))
+    mice = new_project(ann, ["animals"], title: "Mice")
+    _ = upload(ann, mice, "A")
+    _ = decide(rae, mice, "animal_care", "send_back", "A")
+    _ = seat(olga, "scientific_review", id_of(rob))
+
+    expect [ann, rae, rob].map(
+      by => refusal_in(decide(by, mice, "scientific_review", "approve", "B"))
+    ) == ["403 own_project", "403 not_on_board", "409 not_required"]
+    expect ["B", "A"].map(file => refusal_in(decide(rob, mice, "animal_care", "approve", file)))
+      == ["409 not_current", "409 already_sent_back"]
+
+    _ = ann.delete(mice)
+    expect [ann, olga].map(by => refusal_in(decide(by, mice, "animal_care", "approve", "A")))
+      == ["403 own_project", "403 not_on_board"]
+    expect decide(rae, mice, "animal_care", "approve", "A").status() == 404
+  })
+}
+
 test "a decision still counts after its reviewer is unseated and disabled" {
   (verdict, status) = each(("approve", "cleared"), ("send_back", "sent_back"))
   with_server(() => {
