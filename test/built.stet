@@ -89,6 +89,16 @@ fn invitation_code(earlier: Int) -> Text {
   panic("no invitation was mailed")
 }
 
+// Waits until at least `count` of the mails in the log have these words.
+pub fn wait_for_mails(words: Str, count: Int) {
+  for _ in 0..120 {
+    if io.read_text("server.log").count(words) >= count { return }
+    _ = tasks.sleep(1s)
+  }
+
+  panic("a notice wasn't mailed")
+}
+
 pub fn invite(olga: web.Client, name: Str) -> Text {
   olga.post_json<Person>("/people", json.object().put("name", name).finish()).id
 }

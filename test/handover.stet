@@ -2,13 +2,11 @@
 // the longest names, and the longest comment from every board. Each is sent back, so each is
 // mailed.
 import exec
-import io
 import settings
-import tasks
 import web
 import ./built {
   Project, decide, hand_over, history, invite, join, largest_registration, log_in, most_projects,
-  project_of, seat, start, upload,
+  project_of, seat, start, wait_for_mails, upload,
 }
 
 const boards: List<Text> = ["human_subjects", "animal_care", "scientific_review"]
@@ -26,16 +24,6 @@ fn add_largest_project(teacher: web.Client, reviewer: web.Client) -> Text {
   }
 
   id
-}
-
-// With SMTP=log, each notice is in the log. The kill may have had one sent twice.
-fn wait_for_notices() {
-  for _ in 0..120 {
-    if io.read_text("server.log").count("was handed to you") >= most_projects { return }
-    _ = tasks.sleep(1s)
-  }
-
-  panic("the new teacher wasn't told of every project")
 }
 
 fn main() {
@@ -64,6 +52,7 @@ fn main() {
     if entries.size != 6 or entries[5].kind != "handed_over" { panic("a handover's entry is lost") }
   }
 
-  wait_for_notices()
+  // The kill may have had one sent twice.
+  wait_for_mails("was handed to you", most_projects)
   _ = exec.stop(server, :term, 10s)
 }

@@ -1,0 +1,1 @@
+t>È©‘Sü¢ƒF÷€s˜ !»\B°¹D‰Ì-dºM
