@@ -1,5 +1,6 @@
 // The stored data, and the rules that every change to it has to follow.
-part access, privacy
+part state/access, state/privacy
+part state/handovers, state/queues, state/saving, state/seats, state/tallies
 
 import error
 import server/attachments { File }
@@ -15,10 +16,6 @@ import ./project { Project, Status }
 pub const organizer_role = 1
 
 const max_projects_per_teacher = 1_000
-
-// A change to a project may mail every reviewer, so this bounds the mail that one person causes.
-// It's enough to register, upload and revise all of a teacher's projects.
-const max_changes_per_day = 3 * max_projects_per_teacher
 
 // `queue` has the projects that wait for each board, by the board's name and the time of upload.
 pub data ProjectIndexes { teacher: store.Index<Text>, queue: store.Index<(Text, Moment)> }
@@ -296,216 +293,4 @@ fn keeps_send_back(user_id: Str, board: Board, was: Project, now: Project) -> Bo
     or earlier.reviewer_id == user_id
     or not now.is_current(earlier.sha256)
     or now.decision_in_force(board) == some(earlier)
-}
-
-// ## Projects
-
-pub fn State.add_project(edit self, tx: Tx, id: Str, project: Project) {
-  @projects.insert(id, project)
-  @add_entry(tx, id, project, :registered)
-}
-
-// Saves a project as `act` has left it, and records that in its history.
-pub fn State.save_project(edit self, tx: Tx, id: Str, project: Project, act: Act) {
-  was = @projects.get(id) else panic("only a project that was found is saved")
-
-  // To the store, the same flags in another order would be a change.
-  if was != project { @replace_project(id, was, project) }
-
-  // A decision that repeats the last in the same instant changes nothing, but is still an entry.
-  is_changed = was != project and not project.has_only_new_copy(was)
-  if is_changed or act is :decided(_) { @add_entry(tx, id, project, act) }
-}
-
-fn State.replace_project(edit self, id: Str, was: Project, now: Project) {
-  @projects.put(id, now)
-  file = was.protocol?.file else return
-  current = now.protocol?.file else panic("a protocol is never taken away")
-  if current == file { return }
-
-  // The new copy takes the place of any older one, so that the file counts once toward a quota.
-  @earlier_files.remove((id, current.sha256))
-  if current.sha256 != file.sha256 { @earlier_files.put((id, file.sha256), file) }
-}
-
-fn State.next_number(self, id: Str) -> Int { @history.count_under(id) + 1 }
-
-fn State.add_entry(edit self, tx: Tx, id: Str, project: Project, act: Act) {
-  author = tx.members.get(tx.user_id) else panic("only a member changes a project")
-  @history.insert((id, @next_number(id)), Entry {
-    at: tx.now,
-    by_id: tx.user_id,
-    by: author.name,
-    act,
-    flags: project.flags,
-    sha256: project.protocol?.file.sha256,
-    status: project.status(),
-  })
-}
-
-// A person's day begins with their first change, and ends early if the clock is set back past that.
-fn State.add_to_tally(edit self, person_id: Str, now: Moment, changes: Int) {
-  var tally = @tallies.get(person_id) else Tally { since: now }
-  if now < tally.since or now >= tally.since + 24h { tally = Tally { since: now } }
-  tally.changes += changes
-  @tallies.put(person_id, tally)
-}
-
-// Raises the version of each queue that a project has joined, left or changed in since `before`.
-fn State.wake_queues(edit self, before: State) {
-  claim identical(self, State { ..old self, queue_versions: @queue_versions })
-  claim every board: Board {
-    @queue_version(board)
-      == (old self).queue_version(board)
-        + if has_same_queue(board, before.projects, @projects) { 0 } else { 1 }
-  }
-
-  for board in Board.all {
-    if not has_same_queue(board, before.projects, @projects) {
-      @queue_versions.put(board.name, @queue_version(board) + 1)
-    }
-  }
-}
-
-fn has_same_queue(board: Board, before: Projects, after: Projects) -> Bool {
-  // The proof of the rule on waking is only found reliably with this spelled out.
-  claim if result and after.has_same_origin(before) {
-    every id: Text {
-      (was, now) = (before.row(id), after.row(id))
-      was == now
-        or is_recopied(was, now)
-        or (was?.waits_for(board) != true and now?.waits_for(board) != true)
-    }
-  }
-
-  after.all_changes(
-    before,
-    (_, was, now) => is_recopied(was, now)
-      or (was?.standing(board) != :pending and now?.standing(board) != :pending),
-  )
-}
-
-// ## Handovers
-
-// What the claims mean by "a handover from this teacher has to move this project".
-spec fn State.moves(self, from_id: Text, id: Text) -> Bool {
-  @projects.row(id) is some(project) and project.teacher_id == from_id and not project.is_withdrawn
-}
-
-// And by "since `before`, just these projects have changed, and only in their teacher". Without
-// `has_same_origin`, a proof wouldn't know that `all_changes` finds each of them.
-spec fn State.has_moved(self, before: State, to_id: Text, ids: [Text]) -> Bool {
-  @projects.has_same_origin(before.projects) and every id: Text {
-    if ids.has(id) {
-      before.projects.row(id) is some(was)
-        and @projects.row(id) is some(now)
-        and now.is_handed(was, to_id)
-    } else {
-      identical(@projects.row(id), before.projects.row(id))
-    }
-  }
-}
-
-spec fn State.entry_count(self, id: Text) -> Int { @history.count_in(:under(id)) }
-
-// And by "just these projects have gained an entry, which is true and comes next".
-spec fn State.has_recorded(self, before: State, tx: Tx, ids: [Text]) -> Bool {
-  every id: Text {
-    @entry_count(id) == before.entry_count(id) + if ids.has(id) { 1 } else { 0 }
-  }
-    and every key: (Text, Int) {
-      if ids.has(key.0) and key.1 == before.entry_count(key.0) + 1 {
-        before.history.row(key) is none
-          and @history.row(key) is some(entry)
-          and @projects.row(key.0) is some(now)
-          and entry.by_id == tx.user_id
-          and entry.at == tx.now
-          and entry.is_true_of(before.projects.row(key.0), now)
-      } else {
-        identical(@history.row(key), before.history.row(key))
-      }
-    }
-}
-
-fn State.move_project(edit self, tx: Tx, id: Str, handover: Handover) {
-  proved require @moves(handover.from_id, id) and handover.from_id != handover.to_id
-
-  claim identical(self, State { ..old self, projects: @projects, history: @history })
-  claim @has_moved(old self, handover.to_id, [id])
-  claim @has_recorded(old self, tx, [id])
-
-  var project = @projects.get(id) else panic("only a project that was found is moved")
-  project.hand_to(handover.to_id)
-  @projects.put(id, project)
-  @add_entry(tx, id, project, :handed_over(handover))
-}
-
-// Whether the project has ever been handed over from this person.
-pub fn State.is_old_teacher(self, person_id: Str, id: Str) -> Bool {
-  @history.count_by(it => it.old_teacher, (id, person_id)) > 0
-}
-
-// Passes a teacher's projects to another, and returns their ids, oldest first. Those that are
-// withdrawn stay, since they never change.
-pub fn State.hand_over(edit self, tx: Tx, handover: Handover) -> List<Text> {
-  require handover.from_id != handover.to_id
-
-  claim identical(self, State { ..old self, projects: @projects, history: @history })
-  claim succeeds
-    == (tx.role >= organizer_role and @projects.count_by(it => it.teacher, handover.to_id) <= 1_000)
-  claim if succeeds {
-    every id: Text { result.has(id) == (old self).moves(handover.from_id, id) }
-  }
-
-  claim if succeeds {
-    @has_moved(old self, handover.to_id, result) and @has_recorded(old self, tx, result)
-  }
-
-  if tx.role < organizer_role { fail error.forbidden() }
-  var moved = List<Text>()
-  ids = @projects.all_with_key(it => it.teacher, handover.from_id).keys()
-  for done, id in ids {
-    invariant identical(self, State { ..old self, projects: @projects, history: @history })
-    invariant every other: Text {
-      moved.has(other) == (ids[..done].has(other) and (old self).moves(handover.from_id, other))
-    }
-
-    invariant @has_moved(old self, handover.to_id, moved)
-    invariant @has_recorded(old self, tx, moved)
-
-    project = @projects.get(id) else panic("an index has only rows that are there")
-    if project.is_withdrawn { continue }
-    @move_project(tx, id, handover)
-    moved.push(id)
-  }
-
-  // The rules would refuse this too, but would tell the organizer that she has too many herself.
-  if @projects.count_by(it => it.teacher, handover.to_id) > max_projects_per_teacher {
-    fail error.conflict("the new teacher would have too many projects")
-  }
-
-  moved
-}
-
-// ## Boards
-
-// This rises with each change to the board's queue, or to a project in it.
-pub fn State.queue_version(self, board: Board) -> Int { @queue_versions.get(board.name) else 0 }
-
-pub fn State.sits_on(self, board: Board, person_id: Str) -> Bool {
-  @seats.has((board.name, person_id))
-}
-
-pub fn State.reviewers_of(self, board: Board) -> List<Text> {
-  claim every person_id: Text { result.has(person_id) == @sits_on(board, person_id) }
-
-  @seats.all().under(board.name).keys().map(((_, id)) => id)
-}
-
-pub fn State.seat(edit self, board: Board, person_id: Str) {
-  @seats.put((board.name, person_id), Seat {})
-}
-
-pub fn State.unseat(edit self, board: Board, person_id: Str) {
-  @seats.remove((board.name, person_id))
 }
