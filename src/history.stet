@@ -34,11 +34,17 @@ pub fn Entry.is_true_of(self, was: Project?, now: Project) -> Bool {
   not earlier.is_withdrawn
     and @act is not :registered
     and (@act is :flags_changed) == (now.flags != earlier.flags)
-    and (@act is :uploaded) == (now.protocol != earlier.protocol)
-    and (@act is :uploaded) == (@sha256 != earlier.protocol?.file.sha256)
     and (@act is :withdrawn) == (now.is_withdrawn != earlier.is_withdrawn)
+    and @explains_file(earlier, now)
     and @explains_teacher(earlier, now)
     and Board.all.all(board => @explains_decision(board, earlier, now))
+}
+
+// An upload's entry is of a different file, so sending the same one again has none. Any other entry
+// leaves the protocol just as it was, down to its stored copy and its time of upload.
+fn Entry.explains_file(self, was: Project, now: Project) -> Bool {
+  if @act is not :uploaded { return now.protocol == was.protocol }
+  now.protocol?.file.sha256 != was.protocol?.file.sha256
 }
 
 fn Entry.explains_teacher(self, was: Project, now: Project) -> Bool {

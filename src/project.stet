@@ -165,25 +165,6 @@ pub fn Project.set_flags(edit self, flags: Set<Hazard>) {
   @flags = flags
 }
 
-// Whether this is `was` with another stored copy of the same file, which nobody is shown as a
-// change.
-pub fn Project.has_only_new_copy(self, was: Project) -> Bool {
-  claim if result {
-    @teacher_id == was.teacher_id
-      and @flags == was.flags
-      and @decisions == was.decisions
-      and @is_withdrawn == was.is_withdrawn
-      and @protocol?.file.sha256 == was.protocol?.file.sha256
-      and @protocol?.uploaded_at == was.protocol?.uploaded_at
-  }
-
-  earlier = was.protocol else return false
-  file = @protocol?.file else return false
-  file != earlier.file
-    and file.sha256 == earlier.file.sha256
-    and self == Project { ..was, protocol: Protocol { ..earlier, file } }
-}
-
 // Sending the current file again isn't a revision, so it changes only which copy is kept.
 pub fn Project.upload(edit self, file: File, now: Moment) {
   // It's the copy that was sent that's kept, since an older one may have been damaged.
@@ -206,6 +187,29 @@ pub fn Project.upload(edit self, file: File, now: Moment) {
   for board in Board.all {
     if edit @decisions.get(board) is some(decision) { decision.is_revoked = true }
   }
+}
+
+// Whether all that happened is that the current file was sent again, so that the project has
+// another stored copy of it. That's the one change that needs no entry and wakes no queue.
+pub fn is_same_file_again(was: Project?, now: Project?) -> Bool {
+  claim if result {
+    was is some(earlier)
+      and now is some(later)
+      and later.teacher_id == earlier.teacher_id
+      and later.flags == earlier.flags
+      and later.decisions == earlier.decisions
+      and later.is_withdrawn == earlier.is_withdrawn
+      and later.protocol?.file.sha256 == earlier.protocol?.file.sha256
+      and later.protocol?.uploaded_at == earlier.protocol?.uploaded_at
+  }
+
+  earlier = was else return false
+  later = now else return false
+  protocol = earlier.protocol else return false
+  file = later.protocol?.file else return false
+  file != protocol.file
+    and file.sha256 == protocol.file.sha256
+    and later == Project { ..earlier, protocol: Protocol { ..protocol, file } }
 }
 
 pub fn Project.withdraw(edit self) {

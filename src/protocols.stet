@@ -33,7 +33,7 @@ fn upload(caller: SignedIn<Text>, edit out: http.Stream, id: Str, request: Reque
 
       var project = state.own_project(caller, tx, id)
       project.upload(file, tx.now)
-      state.save_project(tx, id, project, :uploaded)
+      state.save_upload(tx, id, project)
       http.json_of(200, views.of_project(id, project))
     },
   )

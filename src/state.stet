@@ -10,7 +10,7 @@ import server/store
 import ./hazards { Board, Hazard }
 import ./history { Act, Entry, Handover }
 import ./notices
-import ./project { Project, Status }
+import ./project { Project, Status, is_same_file_again }
 
 // Teachers and reviewers have role 0.
 pub const organizer_role = 1

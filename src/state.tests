@@ -45,8 +45,11 @@ fn entry_for(project: Project, act: Act, by_id: Str = "ann") -> Entry {
   }
 }
 
+// Replaces a project and keeps any file that it loses, but adds no entry.
 fn State.revise(edit self, id: Str, revised: Project) {
-  @replace_project(id, @projects.get(id) else panic("it isn't there"), revised)
+  file = @projects.get(id)?.protocol?.file else panic("it isn't there")
+  @projects.put(id, revised)
+  if not revised.is_current(file.sha256) { @earlier_files.put((id, file.sha256), file) }
 }
 
 // Returns the first rule that `user_id` breaks by this edit. Beforehand, Ann has the projects "p",
@@ -258,6 +261,15 @@ test "the same file can't be given a later place in a queue, with an entry or wi
   for text in ["other", "plan"] { later.upload(fake_file(text), Moment.epoch() + 1s) }
   expect not may_record("ann", later, [])
   expect not may_record("ann", later, [(2, entry_for(later, :uploaded))])
+}
+
+test "the same file again leaves one copy, even if an old release kept it as an earlier one" {
+  (project, file) = (project_of("ann"), fake_file("plan"))
+  var state = State {}
+  state.projects.put("p", project)
+  state.earlier_files.put(("p", file.sha256), file)
+  state.save_upload(saved_state.fake_tx("ann", Moment.epoch()), "p", project)
+  expect state.earlier_files.size() == 0 and state.history.size() == 0
 }
 
 test "an entry can't misstate who, when, how the project stood or what was decided" {

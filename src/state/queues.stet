@@ -26,14 +26,14 @@ fn has_same_queue(board: Board, before: Projects, after: Projects) -> Bool {
     every id: Text {
       (was, now) = (before.row(id), after.row(id))
       was == now
-        or is_recopied(was, now)
+        or is_same_file_again(was, now)
         or (was?.waits_for(board) != true and now?.waits_for(board) != true)
     }
   }
 
   after.all_changes(
     before,
-    (_, was, now) => is_recopied(was, now)
+    (_, was, now) => is_same_file_again(was, now)
       or (was?.standing(board) != :pending and now?.standing(board) != :pending),
   )
 }

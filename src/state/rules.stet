@@ -211,11 +211,6 @@ fn no_foreign_file_is_kept(before: State, after: State) -> Bool {
   })
 }
 
-// Whether all that happened is that the current file was sent again.
-fn is_recopied(was: Project?, now: Project?) -> Bool {
-  was is some(earlier) and now is some(later) and later.has_only_new_copy(earlier)
-}
-
 // ## Decisions
 
 fn only_reviewers_decide(before: State, after: State, tx: Tx) -> Bool {
@@ -274,7 +269,7 @@ fn changed_queues_wake(before: State, after: State) -> Bool {
   after.projects.all_changes(before.projects, (_, was, now) => Board.all.all(board => {
     is_queued = was?.standing(board) == :pending or now?.standing(board) == :pending
     not is_queued
-      or is_recopied(was, now)
+      or is_same_file_again(was, now)
       or after.queue_version(board) > before.queue_version(board)
   }))
 }
@@ -318,7 +313,7 @@ fn new_entries_are_true(before: State, after: State, tx: Tx) -> Bool {
 fn changes_are_recorded(before: State, after: State) -> Bool {
   after.projects.all_changes(
     before.projects,
-    (id, was, now) => is_recopied(was, now)
+    (id, was, now) => is_same_file_again(was, now)
       or after.history.count_under(id) > before.history.count_under(id),
   )
 }

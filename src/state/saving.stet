@@ -6,27 +6,32 @@ pub fn State.add_project(edit self, tx: Tx, id: Str, project: Project) {
   @add_entry(tx, id, project, :registered)
 }
 
-// Saves a project as `act` has left it, and records that in its history.
+// Saves a project as `act` has left it, and records that in its history. An upload goes through
+// `save_upload`.
 pub fn State.save_project(edit self, tx: Tx, id: Str, project: Project, act: Act) {
   was = @projects.get(id) else panic("only a project that was found is saved")
 
   // To the store, the same flags in another order would be a change.
-  if was != project { @replace_project(id, was, project) }
+  if was != project { @projects.put(id, project) }
 
   // A decision that repeats the last in the same instant changes nothing, but is still an entry.
-  is_changed = was != project and not project.has_only_new_copy(was)
-  if is_changed or act is :decided(_) { @add_entry(tx, id, project, act) }
+  if was != project or act is :decided(_) { @add_entry(tx, id, project, act) }
 }
 
-fn State.replace_project(edit self, id: Str, was: Project, now: Project) {
-  @projects.put(id, now)
-  file = was.protocol?.file else return
-  current = now.protocol?.file else panic("a protocol is never taken away")
-  if current == file { return }
+// Saves a project that has just been sent a file. If that's a different file, this keeps the one
+// that it replaces, and adds an entry.
+pub fn State.save_upload(edit self, tx: Tx, id: Str, project: Project) {
+  was = @projects.get(id) else panic("only a project that was found is saved")
+  sent = project.protocol?.file else panic("it has just been sent a file")
+  @projects.put(id, project)
 
-  // The new copy takes the place of any older one, so that the file counts once toward a quota.
-  @earlier_files.remove((id, current.sha256))
-  if current.sha256 != file.sha256 { @earlier_files.put((id, file.sha256), file) }
+  // The new copy takes the place of any older one, so that the file counts once toward a quota. An
+  // earlier release may have left even the current file here.
+  @earlier_files.remove((id, sent.sha256))
+  if was.is_current(sent.sha256) { return }
+
+  if was.protocol?.file is some(replaced) { @earlier_files.put((id, replaced.sha256), replaced) }
+  @add_entry(tx, id, project, :uploaded)
 }
 
 fn State.next_number(self, id: Str) -> Int { @history.count_under(id) + 1 }
