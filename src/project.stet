@@ -230,10 +230,9 @@ pub fn Project.hand_to(edit self, teacher_id: Str) {
   @teacher_id = teacher_id
 }
 
-pub type Refusal = own_project | not_required | not_current | already_sent_back
+pub type Refusal = not_required | not_current | already_sent_back
 
 fn Project.refusal(self, board: Board, decision: Decision) -> Refusal? {
-  if decision.reviewer_id == @teacher_id { return :own_project }
   if not @requires(board) { return :not_required }
   if not @is_current(decision.sha256) { return :not_current }
 
@@ -247,7 +246,8 @@ fn Project.refusal(self, board: Board, decision: Decision) -> Refusal? {
   none
 }
 
-// Records a board's decision in place of its last one. The caller checks who sits on the board.
+// Records a board's decision in place of its last one. Who may give one is up to
+// `State.project_to_review`.
 pub fn Project.decide(edit self, board: Board, decision: Decision) {
   claim if fails { identical(self, old self) }
   claim if succeeds {
@@ -261,23 +261,13 @@ pub fn Project.decide(edit self, board: Board, decision: Decision) {
     if other != board { @decisions.get(other) == (old @decisions).get(other) }
   }
 
-  // A board that's being waited for can always decide.
-  claim if (old self).standing(board) is :pending
-      and (old self).is_current(decision.sha256)
-      and decision.reviewer_id != @teacher_id {
-    succeeds
-  }
-
-  // So can one that has decided before, except that a send-back stands against everyone but its
-  // author.
+  // A required board can always decide on the current file, except that a send-back stands against
+  // everyone but its author.
   claim if (old self).has_send_back(board)
       and (old @decisions).get(board)?.reviewer_id != decision.reviewer_id {
     fails
   } else {
-    succeeds
-      == (@needs(board)
-        and @protocol?.file.sha256 == decision.sha256
-        and decision.reviewer_id != @teacher_id)
+    succeeds == (@needs(board) and @protocol?.file.sha256 == decision.sha256)
   }
 
   if @refusal(board, decision) is some(reason) { fail reason }

@@ -55,11 +55,10 @@ test "unticking a flag and ticking it again keeps the board's decision" {
   expect project.status() == if verdict is :approve { Status.cleared } else { Status.sent_back }
 }
 
-test "a decision has to be on the current file, by a required board, and not by the teacher" {
+test "a decision has to be on the current file, and by a required board" {
   var project = with_plan([:animals])
   expect project.decide(:animal_care, by("rae", :approve, "old plan")) fails :not_current
   expect project.decide(:human_subjects, by("hal", :approve)) fails :not_required
-  expect project.decide(:animal_care, by("ann", :approve)) fails :own_project
 }
 
 test "a send-back overrides an approval, and only its author or a revision lifts it" {

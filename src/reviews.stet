@@ -52,12 +52,7 @@ fn record_decision(
       decider == board and recorded.verdict == new.verdict and recorded.sha256 == new.sha256
     }
 
-    var project = state.project_for(caller, id)
-
-    // `decide` refuses the present teacher too, but only after her seat has been checked.
-    is_own = project.teacher_id == caller.id or state.is_old_teacher(tx.user_id, id)
-    if is_own { fail error_for(:own_project) }
-    state.check_seat(board, tx.user_id)
+    var project = state.project_to_review(caller, tx, id, board)
     decision = Decision {
       verdict: new.verdict,
       sha256: new.sha256,
@@ -75,7 +70,6 @@ fn record_decision(
 
 fn error_for(refusal: Refusal) -> error.Error {
   match refusal {
-    :own_project => error.forbidden("you can't review your own project", code: "own_project")
     :not_required => error.conflict("the project doesn't need this board", code: "not_required")
     :not_current => error.conflict("that isn't the current protocol", code: "not_current")
     :already_sent_back =>

@@ -11,8 +11,8 @@ fn project_of(teacher_id: Str) -> Project {
   project
 }
 
-fn decided(board: Board, reviewer_id: Str, verdict: Verdict) -> Project {
-  var project = project_of("ann")
+fn decided(board: Board, reviewer_id: Str, verdict: Verdict, teacher_id: Str = "ann") -> Project {
+  var project = project_of(teacher_id)
   sha256 = fake_file("plan").sha256
   project.decide(board, Decision {
     verdict,
@@ -174,6 +174,19 @@ test "only a board's reviewers decide for it, each in their own name" {
   expect not is_allowed("rae", state => state.projects.put("p", approved(:animal_care, "rob")))
   expect not is_allowed("bo", state => state.projects.put("p", approved(:animal_care, "bo")))
   expect not is_allowed("ann", state => state.projects.put("new", approved(:animal_care, "rae")))
+}
+
+test "a teacher doesn't decide on her own project, even from a seat on its board" {
+  teacher = each("ann", "rae")
+  var before = State {}
+  before.projects.put("p", project_of(teacher))
+  before.seat(:animal_care, "rae")
+
+  var after = copy before, tx = saved_state.fake_tx("rae", Moment.epoch())
+  after.projects.put("p", decided(:animal_care, "rae", :approve, teacher))
+  saved_state.run_rules(before, after, edit tx)
+  broken = if teacher == "rae" { "only a board's reviewers decide for it" } else { unrecorded }
+  expect tx.broken_rule is some(refusal) and "{refusal}".contains(broken)
 }
 
 test "a teacher ends a decision only by replacing its file" {

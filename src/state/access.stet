@@ -1,5 +1,8 @@
 // Who may see and do what. State's tables are private, so these are a route's only ways to a
 // project.
+//
+// Inside a change, `caller.id` and `tx.user_id` are the same person, but a proof doesn't know that.
+// The store's rules speak of `tx.user_id`, so that's who is checked here for a change.
 part of state
 
 // Who may see a project, flag by flag, for the claims below.
@@ -64,6 +67,37 @@ pub fn State.own_project(self, caller: SignedIn<Text>, tx: Tx, id: Str) -> Proje
     fail error.conflict("the project was withdrawn", code: "withdrawn")
   }
 
+  project
+}
+
+// Returns a project for the caller to decide on, for this board. Anyone who is or was its teacher
+// hears that first, whether or not they have a seat.
+pub fn State.project_to_review(
+  self,
+  caller: SignedIn<Text>,
+  tx: Tx,
+  id: Str,
+  board: Board,
+) -> Project {
+  spec is_eligible = @shows(caller.id, caller.role, id)
+    and @projects.row(id)?.teacher_id != tx.user_id
+    and @seats.row((board.name, tx.user_id)) is not none
+
+  // A claim can't read the history's index, which is on disk, so this goes by what was found there.
+  claim if succeeds {
+    is_eligible
+      and State.is_old_teacher(person_id: tx.user_id, id: id) returned false
+      and identical(@projects.row(id), some(result))
+  } else {
+    not is_eligible or State.is_old_teacher(person_id: tx.user_id, id: id) returned true
+  }
+
+  project = @project_for(caller, id)
+  if project.teacher_id == tx.user_id or @is_old_teacher(tx.user_id, id) {
+    fail error.forbidden("you can't review your own project", code: "own_project")
+  }
+
+  @check_seat(board, tx.user_id)
   project
 }
 
@@ -136,7 +170,7 @@ pub fn State.projects_for(
   })
 }
 
-pub fn State.check_seat(self, board: Board, person_id: Str) {
+fn State.check_seat(self, board: Board, person_id: Str) {
   claim succeeds == (@seats.row((board.name, person_id)) is not none)
 
   if not @sits_on(board, person_id) { fail error.forbidden(code: "not_on_board") }

@@ -55,7 +55,7 @@ fn State.move_project(edit self, tx: Tx, id: Str, handover: Handover) {
 }
 
 // Whether the project has ever been handed over from this person.
-pub fn State.is_old_teacher(self, person_id: Str, id: Str) -> Bool {
+fn State.is_old_teacher(self, person_id: Str, id: Str) -> Bool {
   @history.count_by(it => it.old_teacher, (id, person_id)) > 0
 }
 
