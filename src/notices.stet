@@ -69,9 +69,34 @@ fn event_between(was: Project?, now: Project) -> Event {
   if earlier.protocol is none { :uploaded } else { :revised }
 }
 
-// `board` is the one that the recipient sits on, or none for the teacher's or the organizer's
-// notice. `dropped` is empty except in the organizer's.
-data Notice {
+// The three kinds of mail, by the part that the recipient has in the project.
+type Audience = teacher | reviewer(Board) | organizer(dropped: List<Board>)
+
+data Notice { recipient_id: Text, audience: Audience, project_id: Text, title: Text, event: Event }
+
+Notice is Json {
+  is_saved = true
+  version = 2
+
+  fn upgrade(take old: NoticeV1) -> Notice {
+    audience: Audience = match old.board {
+      some(board) => :reviewer(board)
+      none if old.dropped.is_empty() => :teacher
+      none => :organizer(old.dropped)
+    }
+
+    Notice {
+      recipient_id: old.recipient_id,
+      audience,
+      project_id: old.project_id,
+      title: old.title,
+      event: old.event,
+    }
+  }
+}
+
+// A notice as earlier releases saved it, which may still be waiting.
+data NoticeV1 {
   recipient_id: Text,
   board: Board?,
   project_id: Text,
@@ -80,7 +105,7 @@ data Notice {
   dropped: List<Board> = [],
 }
 
-Notice is Json { is_saved = true }
+NoticeV1 is Json
 
 data Notices {}
 
@@ -89,14 +114,21 @@ Notices is jobs.Queue {
   Value = Notice
 }
 
-// Whether a change has to be mailed to this person, as a reviewer on `board`, or if that's none, as
-// the project's teacher.
-spec fn is_owed(state: State, was: Project?, now: Project, person_id: Text, board: Board?) -> Bool {
-  match board {
-    some(own) => concerns(own, was, now) and state.sits_on(own, person_id)
-    none => now.teacher_id == person_id
+// Whether a change has to be mailed to this person as a teacher or a reviewer. Organizers are left
+// to `queue_for_organizers`.
+spec fn is_owed(
+  state: State,
+  was: Project?,
+  now: Project,
+  person_id: Text,
+  audience: Audience,
+) -> Bool {
+  match audience {
+    :organizer(_) => false
+    :reviewer(board) => concerns(board, was, now) and state.sits_on(board, person_id)
+    :teacher => now.teacher_id == person_id
       and ((is_to_revise(person_id, now) and not is_to_revise(person_id, was))
-        or any other: Board { concerns(other, was, now) })
+        or any board: Board { concerns(board, was, now) })
   }
 }
 
@@ -105,48 +137,57 @@ spec fn is_to_revise(person_id: Text, project: Project?) -> Bool {
   project?.teacher_id == person_id and any board: Board { is_sent_back(board, project) }
 }
 
-// Returns each person who's owed a notice, with the board that it's about.
-fn recipients(state: State, was: Project?, now: Project) -> List<(Text, Board?)> {
-  claim every (person_id, board) in result { is_owed(state, was, now, person_id, board) }
+// Returns the teacher and each reviewer who's owed a notice.
+fn recipients(state: State, was: Project?, now: Project) -> List<(Text, Audience)> {
+  claim every (person_id, audience) in result { is_owed(state, was, now, person_id, audience) }
   claim every person_id: Text {
-    if is_owed(state, was, now, person_id, none) { result.has((person_id, none)) }
+    if is_owed(state, was, now, person_id, :teacher) { result.has((person_id, :teacher)) }
   }
 
   claim every board: Board {
     every person_id: Text {
-      if is_owed(state, was, now, person_id, board) { result.has((person_id, some(board))) }
+      if is_owed(state, was, now, person_id, :reviewer(board)) {
+        result.has((person_id, :reviewer(board)))
+      }
     }
   }
 
   inherits_send_back = was?.teacher_id != now.teacher_id and now.status() is :sent_back
   if not inherits_send_back and not Board.all.any(board => concerns(board, was, now)) { return [] }
 
-  var found: List<(Text, Board?)> = [(now.teacher_id, none)]
+  var found: List<(Text, Audience)> = [(now.teacher_id, :teacher)]
   for board in Board.all { found.append(reviewers_told(state, was, now, board)) }
   found
 }
 
-fn reviewers_told(state: State, was: Project?, now: Project, board: Board) -> List<(Text, Board?)> {
-  claim every (person_id, own) in result { is_owed(state, was, now, person_id, own) }
+fn reviewers_told(
+  state: State,
+  was: Project?,
+  now: Project,
+  board: Board,
+) -> List<(Text, Audience)> {
+  claim every (person_id, audience) in result { is_owed(state, was, now, person_id, audience) }
   claim every person_id: Text {
-    if is_owed(state, was, now, person_id, board) { result.has((person_id, some(board))) }
+    if is_owed(state, was, now, person_id, :reviewer(board)) {
+      result.has((person_id, :reviewer(board)))
+    }
   }
 
   if not concerns(board, was, now) { return [] }
-  state.reviewers_of(board).map(id => (id, some(board)))
+  state.reviewers_of(board).map(id => (id, Audience.reviewer(board)))
 }
 
 // Queues a notice for each reviewer whom the change concerns, and for the teacher.
 pub fn queue(state: State, edit tx: Tx, id: Str, was: Project?, now: Project) {
   claim before add_job(_, first_teacher_id, notice) {
     notice.project_id == id
-      and is_owed(state, was, now, notice.recipient_id, notice.board)
+      and is_owed(state, was, now, notice.recipient_id, notice.audience)
       and now.registered_by() == first_teacher_id
   }
 
-  claim every (person_id, board) in recipients(state, was, now) {
+  claim every (person_id, audience) in recipients(state, was, now) {
     any add_job(_, _, notice) returned _ {
-      notice.recipient_id == person_id and notice.board == board
+      notice.recipient_id == person_id and notice.audience == audience
     }
   }
 
@@ -159,8 +200,8 @@ pub fn queue(state: State, edit tx: Tx, id: Str, was: Project?, now: Project) {
   }
 
   event = event_between(was, now)
-  for (recipient_id, board) in recipients(state, was, now) {
-    notice = Notice { recipient_id, board, project_id: id, title: now.title, event }
+  for (recipient_id, audience) in recipients(state, was, now) {
+    notice = Notice { recipient_id, audience, project_id: id, title: now.title, event }
     add_job(edit tx, now.registered_by(), notice)
   }
 }
@@ -180,8 +221,8 @@ pub fn queue_for_organizers(edit tx: Tx, id: Str, was: Project?, now: Project) {
   claim before add_job(_, first_teacher_id, notice) {
     notice.project_id == id
       and first_teacher_id == now.registered_by()
-      and notice.dropped == newly_dropped(was, now)
-      and not notice.dropped.is_empty()
+      and notice.audience == :organizer(newly_dropped(was, now))
+      and not newly_dropped(was, now).is_empty()
       and any member in (old tx).members.list().items {
         member.id == notice.recipient_id and member.role >= organizer_role
       }
@@ -201,24 +242,21 @@ pub fn queue_for_organizers(edit tx: Tx, id: Str, was: Project?, now: Project) {
     if member.role < organizer_role { continue }
     notice = Notice {
       recipient_id: member.id,
-      board: none,
+      audience: :organizer(copy dropped),
       project_id: id,
       title: now.title,
       event,
-      dropped: copy dropped,
     }
 
     add_job(edit tx, now.registered_by(), notice)
   }
 }
 
-fn Notice.is_for_teacher(self) -> Bool { @board is none and @dropped.is_empty() }
-
-// `send_queued` keeps each owner's jobs in order. Each recipient is an owner, so that a relay
-// that's slow to refuse one delays no other. But a handover can change whom a teacher's notice goes
-// to, so those are all the first teacher's.
+// `send_queued` sends one of an owner's notices at a time. Each recipient is an owner, so that a
+// relay that's slow to refuse one delays no other. But a handover can change whom a teacher's
+// notice goes to, so those are all the first teacher's.
 fn Notice.owner(self, first_teacher_id: Str) -> Text {
-  if @is_for_teacher() { first_teacher_id } else { "to {@recipient_id}" }
+  if @audience is :teacher { first_teacher_id } else { "to {@recipient_id}" }
 }
 
 inline fn add_job(edit tx: Tx, first_teacher_id: Str, notice: Notice) {
@@ -234,31 +272,32 @@ inline fn add_job(edit tx: Tx, first_teacher_id: Str, notice: Notice) {
 
 // Sends the queued notices until the server stops.
 pub fn send_queued(relay: mail.Relay, sender: smtp.Address) {
-  // Each owner's go one at a time, or a slow notice could be overtaken by newer news.
+  // Each owner's go one at a time, or one that's slow on its way could arrive after newer news.
   options = jobs.Options { max_concurrent_per_owner: 1 }
   Notices {}.run_calls(database, :one_peer, job => send(relay, sender, job), options)
 }
 
 // The project may have been handed over while its teacher's notice was waiting.
 fn Notice.current_recipient(self, state: State) -> Text {
-  if not @is_for_teacher() { return @recipient_id }
+  if @audience is not :teacher { return @recipient_id }
   state.teacher_of(@project_id) else @recipient_id
 }
 
-// Jobs run in any order, so a notice says where the project stands as it's sent. Otherwise a
-// delayed "cleared" could arrive after the news that it no longer is.
+// A notice that's tried again may follow newer ones, so each says where the project stands as it's
+// sent. Otherwise a delayed "cleared" could arrive after the news that it no longer is.
 fn send(relay: mail.Relay, sender: smtp.Address, job: jobs.Job<Notice>) {
   (notice, state) = (job.value, database.state())
   recipient =
     database.members().get(notice.current_recipient(state)) else panic("members aren't removed")
   if recipient.disabled { return }
-  if notice.board is some(board) and not state.sits_on(board, recipient.id) { return }
+  if notice.audience is :reviewer(board) and not state.sits_on(board, recipient.id) { return }
 
   project = state.project_seen_by(recipient.id, recipient.role, notice.project_id)
-  (summary, details) = match notice.board {
-    some(board) => for_reviewer(board, project)
-    none if notice.dropped.is_empty() => for_teacher(project)
-    none => for_organizer(notice.dropped, project else panic("an organizer sees every project"))
+  (summary, details) = match notice.audience {
+    :teacher => for_teacher(project)
+    :reviewer(board) => for_reviewer(board, project)
+    :organizer(dropped) =>
+      for_organizer(dropped, project else panic("an organizer sees every project"))
   }
 
   title = on_one_line(notice.title)

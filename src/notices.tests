@@ -6,6 +6,14 @@ import ./helpers {
 
 with scenarios
 
+test "a notice from before objections were mailed is read as a teacher's or a reviewer's" {
+  (board, audience) =
+    each(("", Audience.teacher), (`"board":"animal_care",`, Audience.reviewer(:animal_care)))
+  saved = `{"recipient_id":"m1",` + board + `"project_id":"p1","title":"Mice","event":"revised"}`
+  expect json.decode_saved<Notice>(saved)
+    == Notice { recipient_id: "m1", audience, project_id: "p1", title: "Mice", event: :revised }
+}
+
 // Takes the step, and returns each mail that it leads to, as its recipient and its summary.
 fn mails_after(step: fn()) -> List<Text> {
   since = checkpoint()

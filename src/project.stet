@@ -35,7 +35,9 @@ pub type Project {
   pub readonly protocol: Protocol? = none,
   pub readonly decisions: Map<Board, Decision> = Map(),  // each board's latest
   pub readonly is_withdrawn: Bool = false,
-  pub readonly first_teacher_id: Text? = none,  // none until it's handed over
+  // Who registered it, once it has been handed over. This is kept only to order the teacher's mail
+  // (`Notice.owner`). It gives nobody any right, and old teachers are found in the history.
+  pub readonly first_teacher_id: Text? = none,
 }
 
 pub Project is store.Row
