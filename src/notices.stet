@@ -8,6 +8,7 @@ import server/jobs
 import server/mail
 import server/saved_state { Tx }
 import ./hazards { Board }
+import ./history { Act }
 import ./project { Project, Standing, Status }
 import ./state { State, database, organizer_role }
 
@@ -50,6 +51,7 @@ spec fn is_sent_back(board: Board, project: Project?) -> Bool {
   project is some(found) and found.needs(board) and found.has_send_back(board)
 }
 
+// What a notice says has happened. It's saved in each job, so it has none of an `Act`'s details.
 table Event     | sentence: Str {
   registered    | "The project was registered."
   flags_changed | "The project's hazard flags were changed."
@@ -60,13 +62,15 @@ table Event     | sentence: Str {
   handed_over   | "The project was handed to you."
 }
 
-fn event_between(was: Project?, now: Project) -> Event {
-  earlier = was else return :registered
-  if now.is_withdrawn { return :withdrawn }
-  if earlier.teacher_id != now.teacher_id { return :handed_over }
-  if earlier.flags != now.flags { return :flags_changed }
-  if earlier.protocol == now.protocol { return :decided }
-  if earlier.protocol is none { :uploaded } else { :revised }
+fn event_of(act: Act, was: Project?) -> Event {
+  match act {
+    :registered => :registered
+    :flags_changed => :flags_changed
+    :uploaded => if was?.protocol is none { :uploaded } else { :revised }
+    :decided(_) => :decided
+    :withdrawn => :withdrawn
+    :handed_over(_) => :handed_over
+  }
 }
 
 // The three kinds of mail, by the part that the recipient has in the project.
@@ -178,7 +182,7 @@ fn reviewers_told(
 }
 
 // Queues a notice for each reviewer whom the change concerns, and for the teacher.
-pub fn queue(state: State, edit tx: Tx, id: Str, was: Project?, now: Project) {
+pub fn queue(state: State, edit tx: Tx, id: Str, was: Project?, now: Project, act: Act) {
   claim before add_job(_, first_teacher_id, notice) {
     notice.project_id == id
       and is_owed(state, was, now, notice.recipient_id, notice.audience)
@@ -199,7 +203,7 @@ pub fn queue(state: State, edit tx: Tx, id: Str, was: Project?, now: Project) {
     }
   }
 
-  event = event_between(was, now)
+  event = event_of(act, was)
   for (recipient_id, audience) in recipients(state, was, now) {
     notice = Notice { recipient_id, audience, project_id: id, title: now.title, event }
     add_job(edit tx, now.registered_by(), notice)
@@ -217,7 +221,7 @@ fn newly_dropped(was: Project?, now: Project) -> List<Board> {
 }
 
 // Queues one notice for each organizer, if the change drops any objection.
-pub fn queue_for_organizers(edit tx: Tx, id: Str, was: Project?, now: Project) {
+pub fn queue_for_organizers(edit tx: Tx, id: Str, was: Project?, now: Project, act: Act) {
   claim before add_job(_, first_teacher_id, notice) {
     notice.project_id == id
       and first_teacher_id == now.registered_by()
@@ -237,7 +241,7 @@ pub fn queue_for_organizers(edit tx: Tx, id: Str, was: Project?, now: Project) {
   dropped = newly_dropped(was, now)
   if dropped.is_empty() { return }
 
-  event = event_between(was, now)
+  event = event_of(act, was)
   for member in tx.members.list().items {
     if member.role < organizer_role { continue }
     notice = Notice {

@@ -332,7 +332,6 @@ test "a handover's entry can't misstate either teacher" {
 data SavedNotices {}
 SavedNotices is jobs.Queue { name = "notices" }
 
-// No route does this today, but one that's added later is covered without a call of its own.
 test "a change to several projects queues the notices of each" {
   var before = State {}, tx = saved_state.fake_tx("ann", Moment.epoch())
   for reviewer_id in ["rae", "rob"] { before.seat(:animal_care, reviewer_id) }
@@ -340,11 +339,19 @@ test "a change to several projects queues the notices of each" {
   before.projects.put("mice", mice)
   var after = copy before
   mice.withdraw()
-  after.projects.put("mice", mice)
-  after.projects.put("fish", Project("ann", "Fish", "Sam", Set.of([:animals, :people])))
-  after.projects.put("kites", Project("ann", "Kites", "Sam", Set()))
+  fish = Project("ann", "Fish", "Sam", Set.of([:animals, :people]))
+  kites = Project("ann", "Kites", "Sam", Set())
+  for (id, project, act) in [
+    ("mice", mice, Act.withdrawn),
+    ("fish", fish, Act.registered),
+    ("kites", kites, Act.registered),
+  ] {
+    after.projects.put(id, project)
+    after.history.put((id, 1), entry_for(project, act))
+  }
+
   saved_state.run_rules(before, after, edit tx)
-  expect tx.broken_rule is some(refusal) and "{refusal}".contains(unrecorded)
+  expect tx.broken_rule is none
 
   // of the mice and the fish
   for owner in ["ann", "to rae", "to rob"] { expect SavedNotices {}.count_for(tx, owner) == 2 }

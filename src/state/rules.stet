@@ -9,10 +9,14 @@ pub State is saved_state.Stored {
 
   // The store calls this for every change, so no route or job can forget to.
   fn add_to_change(before: State, edit after: State, edit tx: Tx) {
-    _ = after.projects.all_changes(before.projects, (id, was, now) => {
-      project = now else return true  // The rules refuse a change that removes one.
-      notices.queue(after, edit tx, id, was, project)
-      notices.queue_for_organizers(edit tx, id, was, project)
+    // The rules see to it that whatever happens to a project is one new entry. They also refuse a
+    // change that removes an entry, or adds one for no project.
+    _ = after.history.all_changes(before.history, (key, _, added) => {
+      entry = added else return true
+      now = after.projects.get(key.0) else return true
+      was = before.projects.get(key.0)
+      notices.queue(after, edit tx, key.0, was, now, entry.act)
+      notices.queue_for_organizers(edit tx, key.0, was, now, entry.act)
       true
     })
 
