@@ -17,38 +17,20 @@ import ./state { State, database, organizer_role }
 // Whether a change to a project alters what it needs from this board. `was` is none for a new
 // project.
 fn concerns(board: Board, was: Project?, now: Project) -> Bool {
-  claim if is_required(board, was) != is_required(board, now) { result }
-  claim if is_needed(board, was) != is_needed(board, now) { result }
-  claim if is_required(board, now) and was?.protocol?.file.sha256 != now.protocol?.file.sha256 {
-    result
-  }
-
-  claim if is_sent_back(board, was) != is_sent_back(board, now) { result }
-
-  claim if not is_required(board, was) and not is_required(board, now) { not result }
-  claim if is_required(board, was) == is_required(board, now)
-      and is_needed(board, was) == is_needed(board, now)
-      and is_sent_back(board, was) == is_sent_back(board, now)
-      and was?.protocol?.file.sha256 == now.protocol?.file.sha256 {
-    not result
-  }
+  claim result
+    == if was is some(before) and before.needs(board) {
+      not now.needs(board)
+        or now.has_approval(board) != before.has_approval(board)
+        or now.has_send_back(board) != before.has_send_back(board)
+        or now.protocol?.file.sha256 != before.protocol?.file.sha256
+    } else {
+      now.needs(board)
+    }
 
   earlier = was?.standing(board) else :not_required
   later = now.standing(board)
   is_revised = was?.protocol?.file.sha256 != now.protocol?.file.sha256
   earlier != later or (is_revised and later is not :not_required)
-}
-
-spec fn is_required(board: Board, project: Project?) -> Bool {
-  project is some(found) and found.needs(board)
-}
-
-spec fn is_needed(board: Board, project: Project?) -> Bool {
-  project is some(found) and found.needs(board) and not found.has_approval(board)
-}
-
-spec fn is_sent_back(board: Board, project: Project?) -> Bool {
-  project is some(found) and found.needs(board) and found.has_send_back(board)
 }
 
 // What a notice says has happened. It's saved in each job, so it has none of an `Act`'s details.
@@ -138,7 +120,9 @@ spec fn is_owed(
 
 // Whether this person is the one who has to tell the student to revise.
 spec fn is_to_revise(person_id: Text, project: Project?) -> Bool {
-  project?.teacher_id == person_id and any board: Board { is_sent_back(board, project) }
+  project is some(found)
+    and found.teacher_id == person_id
+    and any board: Board { found.needs(board) and found.has_send_back(board) }
 }
 
 // Returns the teacher and each reviewer who's owed a notice.
@@ -198,8 +182,7 @@ pub fn queue(state: State, edit tx: Tx, id: Str, was: Project?, now: Project, ac
   // A project's title is never mailed to someone who couldn't see it, either before or after.
   claim before add_job(_, _, notice) {
     notice.recipient_id == now.teacher_id or any board: Board {
-      state.sits_on(board, notice.recipient_id)
-        and (is_required(board, was) or is_required(board, now))
+      state.sits_on(board, notice.recipient_id) and (was?.needs(board) == true or now.needs(board))
     }
   }
 
