@@ -180,6 +180,11 @@ pub fn Project.upload(edit self, file: File, now: Moment) {
     }
   }
 
+  // The store's rules let this one change go without an entry.
+  claim if (old self).is_current(file.sha256) {
+    identical(self, old self) or is_same_file_again(old self, self)
+  }
+
   if edit @protocol is some(current) and current.file.sha256 == file.sha256 {
     current.file = file
     return
@@ -248,20 +253,23 @@ fn Project.refusal(self, board: Board, decision: Decision) -> Refusal? {
   none
 }
 
+// What the claims mean by "this is `was`, with just this board's decision replaced, by one on its
+// current file".
+pub spec fn Project.is_decided(self, was: Project, board: Board, decision: Decision) -> Bool {
+  identical(self, Project { ..was, decisions: @decisions })
+    and @needs(board)
+    and @protocol?.file.sha256 == decision.sha256
+    and @decisions.get(board) == some(decision)
+    and every other: Board {
+      if other != board { @decisions.get(other) == was.decisions.get(other) }
+    }
+}
+
 // Records a board's decision in place of its last one. Who may give one is up to
 // `State.project_to_review`.
 pub fn Project.decide(edit self, board: Board, decision: Decision) {
   claim if fails { identical(self, old self) }
-  claim if succeeds {
-    @protocol is some(current)
-      and current.file.sha256 == decision.sha256
-      and @decisions.get(board) == some(decision)
-  }
-
-  claim identical(self, Project { ..old self, decisions: @decisions })
-  claim every other: Board {
-    if other != board { @decisions.get(other) == (old @decisions).get(other) }
-  }
+  claim if succeeds { @is_decided(old self, board, decision) }
 
   // A required board can always decide on the current file, except that a send-back stands against
   // everyone but its author.

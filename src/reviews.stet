@@ -5,7 +5,6 @@ import server/http { Request, Response, SignedIn }
 import server/updates
 import server/verbs { Verbs }
 import ./hazards { Board }
-import ./history { Ruling }
 import ./project { Comment, Decision, Project, Refusal, Verdict }
 import ./state { check_still_visible, database }
 import ./views { Page, Paging, ProjectView }
@@ -62,8 +61,7 @@ fn record_decision(
     }
 
     project.decide(board, decision) catch refusal { fail error_for(refusal) }
-    ruling = Ruling { board, verdict: new.verdict, comment: new.comment }
-    state.save_project(tx, id, project, :decided(ruling))
+    state.save_decision(tx, id, project, board, decision)
     http.json_of(200, views.of_project(id, project))
   })
 }

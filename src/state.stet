@@ -8,9 +8,9 @@ import server/http { Request, SignedIn }
 import server/saved_state { Tx }
 import server/store
 import ./hazards { Board, Hazard }
-import ./history { Act, Entry, Handover }
+import ./history { Act, Entry, Handover, Ruling }
 import ./notices
-import ./project { Project, Status, is_same_file_again }
+import ./project { Decision, Project, Status, is_same_file_again }
 
 // Teachers and reviewers have role 0.
 pub const organizer_role = 1

@@ -2,8 +2,7 @@
 // would notice if a rule were weakened or removed.
 import server/attachments { fake_file }
 import server/jobs
-import ./history { Ruling }
-import ./project { Decision, Verdict }
+import ./project { Verdict }
 
 fn project_of(teacher_id: Str) -> Project {
   var project = Project(teacher_id, "Mazes", "Sam", Set.of([:animals, :people]))

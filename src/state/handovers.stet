@@ -20,27 +20,6 @@ spec fn State.has_moved(self, before: State, to_id: Text, ids: [Text]) -> Bool {
   }
 }
 
-spec fn State.entry_count(self, id: Text) -> Int { @history.count_in(:under(id)) }
-
-// And by "just these projects have gained an entry, which is true and comes next".
-spec fn State.has_recorded(self, before: State, tx: Tx, ids: [Text]) -> Bool {
-  every id: Text {
-    @entry_count(id) == before.entry_count(id) + if ids.has(id) { 1 } else { 0 }
-  }
-    and every key: (Text, Int) {
-      if ids.has(key.0) and key.1 == before.entry_count(key.0) + 1 {
-        before.history.row(key) is none
-          and @history.row(key) is some(entry)
-          and @projects.row(key.0) is some(now)
-          and entry.by_id == tx.user_id
-          and entry.at == tx.now
-          and entry.is_true_of(before.projects.row(key.0), now)
-      } else {
-        identical(@history.row(key), before.history.row(key))
-      }
-    }
-}
-
 fn State.move_project(edit self, tx: Tx, id: Str, handover: Handover) {
   proved require @moves(handover.from_id, id) and handover.from_id != handover.to_id
 
